@@ -1,0 +1,72 @@
+// A rhythm is the few beats that one strider taps, as milliseconds from the start of a bar.
+
+pub const bar_length = 5000
+pub const most_beats = 8
+
+// A strider can't lift its feet and tap again any sooner than this.
+pub const shortest_rest = 80
+
+pub type Beat = Int where 0 <= it <= bar_length
+
+pub type Rhythm { pub readonly beats: List<Beat> }
+  claim @beats.size <= most_beats
+  claim every later in 0..@beats.size {
+    every earlier in 0..later { @beats[earlier] + shortest_rest <= @beats[later] }
+  }
+
+pub fn Rhythm.new() -> Rhythm { Rhythm { beats: [] } }
+
+// Returns none unless a strider could tap every one of these times.
+pub fn Rhythm.from_times(times: [Int]) -> Rhythm? {
+  var rhythm = Rhythm()
+  for time in times {
+    if rhythm.add(try Beat.of(time)) is none { return none }
+  }
+
+  rhythm
+}
+
+pub fn Rhythm.is_silent(self) -> Bool { @beats.is_empty() }
+pub fn Rhythm.is_full(self) -> Bool { @beats.size == most_beats }
+
+// Returns the new beat's index, or none if there's no room for it.
+pub fn Rhythm.add(edit self, beat: Beat) -> Int? {
+  spec is_clear = every other in old @beats { (other - beat).abs() >= shortest_rest }
+  claim (result is not none) == (is_clear and old @beats.size < most_beats)
+  claim if result is some(at) { @beats == old @beats[..at] + [beat] + old @beats[at..] }
+  claim if result is none { identical(self, old self) }
+
+  if @is_full() or @beats.any(other => (other - beat).abs() < shortest_rest) { return none }
+  index = @beats.find_where(other => other > beat) else @beats.size
+  @beats.insert(index, beat)
+  index
+}
+
+pub fn Rhythm.remove(edit self, index: Int) {
+  require 0 <= index < @beats.size
+  claim @beats == old @beats[..index] + old @beats[index + 1..]
+
+  _ = @beats.remove(index)
+}
+
+// Moves one beat as near to `time` as its neighbors and the ends of the bar allow.
+pub fn Rhythm.nudge(edit self, index: Int, time: Int) {
+  require 0 <= index < @beats.size
+  claim @beats.size == old @beats.size
+  claim every other in 0..@beats.size { other == index or @beats[other] == old @beats[other] }
+  claim min(time, old @beats[index]) <= @beats[index] <= max(time, old @beats[index])
+
+  earliest = if index == 0 { 0 } else { @beats[index - 1] + shortest_rest }
+  latest = if index == @beats.size - 1 { bar_length } else { @beats[index + 1] - shortest_rest }
+  @beats[index] = time.clamp(earliest, latest)
+}
+
+// Slides the whole rhythm, so that it starts as near to `time` as the bar allows.
+pub fn Rhythm.start_at(edit self, time: Beat) {
+  claim @beats.size == old @beats.size
+  claim every i in 0..@beats.size { @beats[i] - @beats[0] == old @beats[i] - old @beats[0] }
+
+  if @is_silent() { return }
+  shift = min(time - @beats[0], bar_length - @beats[@beats.size - 1])
+  @beats = @beats.map(beat => Beat(beat + shift))
+}
