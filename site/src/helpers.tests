@@ -1,0 +1,3 @@
+import ./rhythm { Rhythm }
+
+pub fn rhythm_of(times: [Int]) -> Rhythm { Rhythm.from_times(times) else panic("not a rhythm") }
