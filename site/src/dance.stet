@@ -1,0 +1,44 @@
+// The approach. The pair waltz round the pond's center, facing each other. Each exchange draws one
+// petal, and each lap draws one layer of the rosette.
+
+pub type Petals = Int where 5 <= it <= 18
+pub type Layers = Int where 1 <= it <= 4
+
+pub data Dance { petals: Petals = 12, layers: Layers = 3 }
+
+// The starting places, shrunk toward the center by `scale` and turned round it by `degrees`.
+pub data Pose { scale: F64, degrees: F64 }
+
+pub fn Pose.toward(self, next: Pose, share: F64) -> Pose {
+  Pose {
+    scale: @scale + (next.scale - @scale) * share,
+    degrees: @degrees + (next.degrees - @degrees) * share,
+  }
+}
+
+pub fn Dance.exchanges(self) -> Int { @petals * @layers }
+
+// Where the pair are once they've finished `done` exchanges.
+pub fn Dance.pose(self, done: Int) -> Pose {
+  require 0 <= done <= @exchanges()
+
+  // A lap ends with an extra half step, so that the next layer's petals fall between this one's.
+  half_steps = 2 * done + done / @petals
+  Pose {
+    scale: F64(@apart(done)) / F64(@apart(0)),
+    degrees: F64(half_steps) * 180.0 / F64(@petals),
+  }
+}
+
+// How far apart the pair are, in no particular unit. They only edge closer during a lap, which
+// keeps the rosette round, and make a bold glide at its end.
+fn Dance.apart(self, done: Int) -> Int { (@layers - done / @petals) * (200 - done % @petals) }
+
+pub proof fn approaches(dance: Dance, done: Int) {
+  require 0 <= done < dance.exchanges()
+
+  // Every exchange brings the pair closer, and their feet touch after the last, and no sooner.
+  claim dance.apart(done + 1) < dance.apart(done)
+  claim dance.apart(done) > 0
+  claim dance.apart(dance.exchanges()) == 0
+}

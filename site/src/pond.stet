@@ -1,0 +1,84 @@
+// The pond, and where on it the striders start. The origin is its center, and y runs down.
+import vectors { Vec2, vec2 }
+import ./ripples { Gap }
+
+pub const pond_radius = 460.0
+
+// A strider starts no farther from the center than this, which leaves room for its hind legs.
+pub const farthest_start = 350
+pub const closest_start = 100
+
+// How far a ripple spreads in a millisecond.
+const ripple_speed = 0.06
+
+pub table Voice | label: Str {
+  call          | "Call"
+  answer        | "Answer"
+}
+
+pub fn Voice.partner(self) -> Voice {
+  if self == :call { :answer } else { :call }
+}
+
+// Where a strider's forefeet rest.
+pub data Place { x: Int where -1000 <= it <= 1000, y: Int where -1000 <= it <= 1000 }
+
+pub fn Place.point(self) -> Vec2<F64> { vec2(F64(@x), F64(@y)) }
+
+pub type Places { pub readonly call: Place, pub readonly answer: Place }
+  claim is_afloat(@call) and is_afloat(@answer) and are_apart(@call, @answer)
+
+fn is_afloat(place: Place) -> Bool {
+  place.x * place.x + place.y * place.y <= farthest_start * farthest_start
+}
+
+fn are_apart(a: Place, b: Place) -> Bool {
+  (a.x - b.x) * (a.x - b.x) + (a.y - b.y) * (a.y - b.y) >= closest_start * closest_start
+}
+
+pub fn Places.checked(call: Place, answer: Place) -> Places? {
+  if not (is_afloat(call) and is_afloat(answer) and are_apart(call, answer)) { return none }
+  Places { call, answer }
+}
+
+pub fn Places.start(self, voice: Voice) -> Vec2<F64> {
+  if voice == :call { @call.point() } else { @answer.point() }
+}
+
+// Moves one strider toward `target`, keeping it off the bank and clear of its partner.
+pub fn Places.move(edit self, voice: Voice, target: Vec2<F64>) {
+  claim if voice == :call { @answer == old @answer } else { @call == old @call }
+
+  // Each limit has one unit to spare, for rounding.
+  var point = target
+  if point.length() > F64(farthest_start - 1) {
+    point = point.normalize_or_zero() * F64(farthest_start - 1)
+  }
+
+  partner = @start(voice.partner())
+  if (point - partner).length() < F64(closest_start + 1) {
+    point = partner + (point - partner).normalize_or_zero() * F64(closest_start + 1)
+  }
+
+  place = Place {
+    x: point.x.round().to_int_clamped(-1000, 1000),
+    y: point.y.round().to_int_clamped(-1000, 1000),
+  }
+
+  (call, answer) = if voice == :call { (place, @answer) } else { (@call, place) }
+  self = Places.checked(call, answer) else return
+}
+
+pub fn Places.middle(self) -> Vec2<F64> { @start(:call).mix(@start(:answer), 0.5) }
+pub fn Places.distance(self) -> F64 { (@start(:answer) - @start(:call)).length() }
+
+// The direction in which one strider sees the other, in degrees clockwise from the x axis.
+pub fn Places.heading(self, voice: Voice) -> F64 {
+  toward = @start(voice.partner()) - @start(voice)
+  toward.y.atan2(toward.x).to_degrees()
+}
+
+// The milliseconds that a ripple takes to get from one strider to the other.
+pub fn Places.gap(self) -> Gap {
+  Gap((@distance() / ripple_speed).round().to_int() else panic("a distance is finite"))
+}
