@@ -1,3 +1,17 @@
+import ./courtship { Courtship }
+import ./dance { Dance }
+import ./pond { Place, Places }
 import ./rhythm { Rhythm }
 
 pub fn rhythm_of(times: [Int]) -> Rhythm { Rhythm.from_times(times) else panic("not a rhythm") }
+
+// The striders start 240 apart, which a ripple crosses in four seconds.
+pub fn courtship_of(call: [Int], answer: [Int]) -> Courtship {
+  places = Places.checked(Place { x: -120, y: -200 }, Place { x: 120, y: -200 })
+  Courtship {
+    call: rhythm_of(call),
+    answer: rhythm_of(answer),
+    places: places else panic("not places"),
+    dance: Dance { petals: 6, layers: 2 },
+  }
+}

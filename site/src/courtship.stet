@@ -1,0 +1,30 @@
+// A courtship is everything that a person chooses. The whole sheet follows from it.
+import ./dance { Dance }
+import ./pond { Places, Voice }
+import ./rhythm { Rhythm, bar_length }
+import ./ripples { Line }
+
+pub data Courtship { call: Rhythm, answer: Rhythm, places: Places, dance: Dance }
+
+pub fn Courtship.rhythm(self, voice: Voice) -> edit Rhythm {
+  if voice == :call { @call } else { @answer }
+}
+
+pub fn Courtship.is_silent(self) -> Bool { @call.is_silent() and @answer.is_silent() }
+
+// The time by which the bar has ended, and its last ripple has died away.
+pub fn Courtship.calm_at(self) -> Size {
+  last_beat = max(@call.beats.last() else 0, @answer.beats.last() else 0)
+  max(bar_length, last_beat + @places.gap())
+}
+
+// The lines that an exchange has left by the time `now`.
+pub fn Courtship.lines(self, now: Size) -> List<Line> {
+  claim if @call.is_silent() or @answer.is_silent() { result.is_empty() }
+
+  ripples.lines(@call, @answer, @places.gap(), now)
+}
+
+// All the lines of one exchange. The pair tap faster in proportion as they come closer, so every
+// exchange draws this same figure at its own size.
+pub fn Courtship.petal(self) -> List<Line> { @lines(@calm_at()) }
