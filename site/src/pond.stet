@@ -82,3 +82,6 @@ pub fn Places.heading(self, voice: Voice) -> F64 {
 pub fn Places.gap(self) -> Gap {
   Gap((@distance() / ripple_speed).round().to_int() else panic("a distance is finite"))
 }
+
+// How far a ripple spreads in this many milliseconds. It allows for the rounding of the gap.
+pub fn Places.spread(self, time: F64) -> F64 { time * @distance() / F64(@gap()) }

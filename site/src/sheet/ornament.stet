@@ -1,0 +1,33 @@
+// The white lines that crossing ripples have left.
+import ../courtship { Courtship }
+import ../dance { Pose }
+import ../pond { Places }
+import ./ink
+import ./strokes
+
+// The petals of the first `done` exchanges.
+pub view Rosette(courtship: Courtship, done: Size) {
+  live petal = courtship.petal()
+  live curves = strokes.curves(@petal, courtship.places)
+  live tips = strokes.tips(@petal, courtship.places)
+
+  for exchange in 0..done {
+    <Petal
+      id="petal-{exchange}"
+      curves={@curves}
+      tips={@tips}
+      places={courtship.places}
+      pose={courtship.dance.pose(exchange)}
+    />
+  }
+}
+
+// The pen gets finer toward the center, though more slowly than the petals shrink.
+pub view Petal(curves: Str, tips: Str, places: Places, pose: Pose, ...g) {
+  live weight = (0.3 + 0.7 * pose.scale) / pose.scale
+
+  <g transform="{strokes.posed(pose)} {strokes.between(places)}" stroke={ink.white} ...>
+    <path class="lace" d={curves} stroke-width={@weight.round_to(2)} stroke-opacity="0.85"/>
+    <path d={tips} stroke-width={(3.6 * @weight).round_to(2)}/>
+  </g>
+}

@@ -1,0 +1,28 @@
+// The blueprint. The pond's center is the origin of its coordinates.
+import ../courtship { Courtship }
+import ../pond { pond_radius }
+import ../timeline { Instant }
+import ./ink
+import ./ornament { Rosette }
+import ./paper { Paper }
+
+pub view Sheet(courtship: Courtship, instant: Instant) {
+  <svg
+    id="sheet"
+    viewBox="-520 -520 1040 1200"
+    width="1040"
+    height="1200"
+    role="img"
+    aria-label="A blueprint of two water striders, and the ornament that their ripples draw"
+    fill="none"
+    stroke-linecap="round"
+    stroke-linejoin="round"
+    font-family={ink.lettering}
+  >
+    <Paper/>
+    <clipPath id="bank"><circle r={pond_radius}/></clipPath>
+    <g clip-path="url(#bank)">
+      <Rosette courtship={courtship} done={instant.done}/>
+    </g>
+  </svg>
+}
