@@ -11,7 +11,18 @@
   --rule: #a9cdf233;
 }
 
-body { background: var(--desk) }
+/* The look's grays become the blues of a drawing office. */
+:root, .dark {
+  --background: var(--desk);
+  --card: #0f2747;
+  --popover: #143459;
+  --muted: #143459;
+  --secondary: #143459;
+  --accent: #1a416f;
+  --border: var(--rule);
+  --input: #5f86b0;
+  --muted-foreground: var(--pale);
+}
 
 main {
   display: grid;

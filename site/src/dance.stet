@@ -1,5 +1,6 @@
 // The approach. The pair waltz round the pond's center, facing each other. Each exchange draws one
 // petal, and each lap draws one layer of the rosette.
+import vectors { Vec2, vec2 }
 
 pub type Petals = Int where 5 <= it <= 18
 pub type Layers = Int where 1 <= it <= 4
@@ -8,6 +9,11 @@ pub data Dance { petals: Petals = 12, layers: Layers = 3 }
 
 // The starting places, shrunk toward the center by `scale` and turned round it by `degrees`.
 pub data Pose { scale: F64, degrees: F64 }
+
+pub fn Pose.carry(self, start: Vec2<F64>) -> Vec2<F64> {
+  angle = @degrees.to_radians()
+  start.rotate(vec2(angle.cos(), angle.sin())) * @scale
+}
 
 pub fn Pose.toward(self, next: Pose, share: F64) -> Pose {
   Pose {

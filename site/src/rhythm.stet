@@ -70,3 +70,6 @@ pub fn Rhythm.start_at(edit self, time: Beat) {
   shift = min(time - @beats[0], bar_length - @beats[@beats.size - 1])
   @beats = @beats.map(beat => Beat(beat + shift))
 }
+
+// A time as people read it, such as "1.25".
+pub fn seconds(time: Int) -> Text { (F64(time) / 1000.0).to_fixed(2) }

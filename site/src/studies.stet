@@ -11,7 +11,7 @@ const side_by_side = between(Place { x: -130, y: -230 }, Place { x: 130, y: -230
 pub const shy_reply = Courtship {
   call: evenly(5, from: 0, step: 300),
   answer: evenly(5, from: 1800, step: 300),
-  places: between(Place { x: -140, y: -245 }, Place { x: 140, y: -245 }),
+  places: between(Place { x: -138, y: -238 }, Place { x: 138, y: -238 }),
   dance: Dance { petals: 12, layers: 3 },
 }
 

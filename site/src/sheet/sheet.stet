@@ -1,10 +1,13 @@
 // The blueprint. The pond's center is the origin of its coordinates.
 import ../courtship { Courtship }
-import ../pond { pond_radius }
+import ../pond { Voice, pond_radius }
 import ../timeline { Instant }
+import ./dimensions { Dimensions }
 import ./ink
 import ./ornament { Rosette }
 import ./paper { Paper }
+import ./strider { Strider }
+import ./title_block { TitleBlock }
 
 pub view Sheet(courtship: Courtship, instant: Instant) {
   <svg
@@ -24,5 +27,10 @@ pub view Sheet(courtship: Courtship, instant: Instant) {
     <g clip-path="url(#bank)">
       <Rosette courtship={courtship} done={instant.done}/>
     </g>
+    <Dimensions places={courtship.places}/>
+    <TitleBlock courtship={courtship} done={instant.done}/>
+    for voice in Voice.all {
+      <Strider voice={voice} places={courtship.places} pose={instant.pose}/>
+    }
   </svg>
 }

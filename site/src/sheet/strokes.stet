@@ -14,16 +14,25 @@ pub fn between(places: Places) -> Text {
   "translate({middle.x} {middle.y}) rotate({places.heading(:call).round_to(3)})"
 }
 
+// Puts a strider on its feet, facing its partner. Unlike its ripples, it keeps its size.
+pub fn standing(voice: Voice, places: Places, pose: Pose) -> Text {
+  feet = pose.carry(places.start(voice))
+  heading = places.heading(voice) + pose.degrees
+  "translate({feet.x.round_to(2)} {feet.y.round_to(2)}) rotate({heading.round_to(3)})"
+}
+
 // Each line runs from one tip, through the place where its ripples first touched, to the other.
+// Even rhythms retrace their lines, and a line that's stroked twice gets ragged edges.
 pub fn curves(lines: [Line], places: Places) -> Text {
-  var path = ""
+  var paths = List<Text>()
   for line in lines {
     inward = line.crossings[1..].reversed().map(crossing => point(crossing, -1.0, places))
     outward = line.crossings.map(crossing => point(crossing, 1.0, places))
-    path += "M{(inward + outward).join("L")}"
+    path = "M{(inward + outward).join("L")}"
+    if not paths.has(path) { paths.push(path) }
   }
 
-  path
+  paths.join("")
 }
 
 // A stroke of no length at each end of each line, which a round cap turns into a dot.
