@@ -39,6 +39,9 @@ header p { margin-top: 0.3rem; color: var(--pale) }
 .board { position: relative; box-shadow: 0 12px 50px #0008; user-select: none }
 #sheet { display: block; width: 100%; height: auto }
 
+/* What moves gets a layer of its own, so that the finished lace isn't painted again in each frame. */
+#sheet .moving { will-change: opacity }
+
 /* With room for two columns, the sheet is as tall as the window, and the controls are beside it. */
 @media (min-width: 46rem) and (orientation: landscape) {
   main {
@@ -52,3 +55,19 @@ header p { margin-top: 0.3rem; color: var(--pale) }
 
   .board { grid-area: 1 / 1 / 3; align-self: start; position: sticky; top: 1rem }
 }
+
+.controls, .controls > section { display: grid; grid-template-columns: minmax(0, 1fr); align-content: start }
+.controls { gap: clamp(0.7rem, 4vh - 1.2rem, 1.75rem) }
+.controls > section { gap: 0.5rem }
+
+h2 {
+  display: flex;
+  align-items: center;
+  gap: 0.75rem;
+  color: var(--pale);
+  font: 400 0.72rem var(--lettering);
+  letter-spacing: 0.16em;
+  text-transform: uppercase;
+}
+
+h2::after { content: ""; flex: 1; border-top: 1px solid var(--rule) }

@@ -1,19 +1,24 @@
+import ./controls/gallery { Gallery }
+import ./controls/transport { Transport }
+import ./playback
 import ./sheet/sheet { Sheet }
-import ./studies
-import ./timeline { Timeline }
+import ./studio
 
 view Page() {
-  live timeline = Timeline(studies.shy_reply)
-
   <main class="dark">
     <header>
       <h1>"Where Two Ripples Meet"</h1>
-      <p>
-        "Tap a call and an answer for two water striders. Wherever their ripples cross, they leave a line."
-      </p>
+      <p>"Two water striders are courting. Wherever a call crosses an answer, it leaves a line."</p>
     </header>
     <div class="board">
-      <Sheet courtship={studies.shy_reply} instant={@timeline.at(@timeline.end())}/>
+      <Sheet courtship={studio.courtship} instant={playback.instant}/>
+    </div>
+    <div class="controls">
+      <Transport/>
+      <section>
+        <h2>"Or borrow one"</h2>
+        <Gallery/>
+      </section>
     </div>
   </main>
 }

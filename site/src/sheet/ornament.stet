@@ -13,7 +13,7 @@ pub view Rosette(courtship: Courtship, done: Size) {
 
   for exchange in 0..done {
     <Petal
-      id="petal-{exchange}"
+      class="petal-{exchange}"
       curves={@curves}
       tips={@tips}
       places={courtship.places}

@@ -3,6 +3,7 @@ import ../courtship { Courtship }
 import ../pond { Voice, pond_radius }
 import ../timeline { Instant }
 import ./dimensions { Dimensions }
+import ./exchange { Exchange }
 import ./ink
 import ./ornament { Rosette }
 import ./paper { Paper }
@@ -26,6 +27,12 @@ pub view Sheet(courtship: Courtship, instant: Instant) {
     <clipPath id="bank"><circle r={pond_radius}/></clipPath>
     <g clip-path="url(#bank)">
       <Rosette courtship={courtship} done={instant.done}/>
+    </g>
+    <g class="moving" clip-path="url(#bank)">
+      // The lines stay where they were drawn while the striders glide away.
+      if instant.now is some(now) {
+        <Exchange courtship={courtship} now={now} pose={courtship.dance.pose(instant.done)}/>
+      }
     </g>
     <Dimensions places={courtship.places}/>
     <TitleBlock courtship={courtship} done={instant.done}/>

@@ -1,0 +1,39 @@
+// Playing, pausing and scrubbing through the courtship.
+import icons { Icon }
+import ../playback
+import ../studio
+
+const steps = 1000
+
+pub view Transport() {
+  live label = if playback.is_moving {
+    "Pause"
+  } else if playback.is_over {
+    "Replay"
+  } else {
+    "Play"
+  }
+
+  live icon = if playback.is_moving { icons.pause } else { icons.play }
+  live progress = playback.time * steps / playback.timeline.end()
+
+  <fieldset class="transport" aria-label="Playback" disabled={studio.courtship.is_silent()}>
+    <button
+      class="play"
+      on.click={if playback.is_moving { playback.pause() } else { playback.play() }}
+    >
+      <Icon name={@icon}/>{@label}
+    </button>
+    <input
+      type="range"
+      aria-label="Progress"
+      min="0"
+      max={steps}
+      value={@progress}
+      on.input={playback.seek((value * playback.timeline.end()).ceil_div(steps))}
+    />
+    <button class="ghost" on.click={playback.finish()}>
+      <Icon name={icons.skip_forward}/>"Finish"
+    </button>
+  </fieldset>
+}

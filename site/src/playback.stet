@@ -1,0 +1,69 @@
+// The clock that plays a courtship out.
+import ./studio
+import ./timeline { Timeline }
+
+// After a change, the new courtship unfolds this much faster than usual.
+const brisk = 3.0
+
+// A hidden tab gets no frames, and shouldn't skip ahead when it's shown again.
+const longest_frame = 250.0
+
+type Motion = still | playing(speed: F64)
+
+var clock = 0.0
+var motion = Motion.still
+
+pub live timeline = Timeline(studio.courtship)
+pub live time = Size(@clock.to_int_clamped(0, @timeline.end()))
+pub live instant = @timeline.at(@time)
+pub live is_moving = @motion is not :still
+pub live is_over = @time == @timeline.end()
+
+pub fn pause() { @motion = :still }
+pub fn finish() { seek(@timeline.end()) }
+
+pub fn seek(to: Int) {
+  @clock = F64(to)
+  @motion = :still
+}
+
+pub fn play() {
+  if @is_over { @clock = 0.0 }
+  @motion = :playing(1.0)
+}
+
+pub fn unfold() { play_unasked(0.0, brisk) }
+
+// Someone who prefers less motion gets the finished sheet, unless they press Play.
+fn play_unasked(from: F64, speed: F64) {
+  if Window.matches_media("(prefers-reduced-motion: reduce)") {
+    finish()
+  } else {
+    @clock = from
+    @motion = :playing(speed)
+  }
+}
+
+// The page opens partway through, so that there's lace to see at once, and more being made.
+task open_midway { play_unasked(F64(@timeline.end()) * 0.25, 0.5) }
+
+task run_clock {
+  run while @is_moving
+
+  var last_frame = await Window.next_frame()
+  loop {
+    frame = await Window.next_frame()
+    tick(min(frame - last_frame, longest_frame))
+    last_frame = frame
+  }
+}
+
+fn tick(elapsed: F64) {
+  match @motion {
+    :still => {}
+    :playing(speed) => {
+      @clock += elapsed * speed * @timeline.pace(@time)
+      if @is_over { pause() }
+    }
+  }
+}
