@@ -8,6 +8,8 @@
   --radius: 5px;
   --desk: #091a31;
   --pale: #a9cdf2;
+  --call: #ffd27d;
+  --answer: #ffa9b8;
   --rule: #a9cdf233;
 }
 

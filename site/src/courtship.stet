@@ -4,6 +4,9 @@ import ./pond { Places, Voice }
 import ./rhythm { Rhythm, bar_length }
 import ./ripples { Line }
 
+// No hand is steady enough to tap two keys in one millisecond, so this close counts as together.
+const same_instant = 35.0
+
 pub data Courtship { call: Rhythm, answer: Rhythm, places: Places, dance: Dance }
 
 pub fn Courtship.rhythm(self, voice: Voice) -> edit Rhythm {
@@ -11,6 +14,23 @@ pub fn Courtship.rhythm(self, voice: Voice) -> edit Rhythm {
 }
 
 pub fn Courtship.is_silent(self) -> Bool { @call.is_silent() and @answer.is_silent() }
+
+pub fn Courtship.silence(edit self) {
+  @call = Rhythm()
+  @answer = Rhythm()
+}
+
+// Whether this strider's partner has tapped, and has had no reply.
+pub fn Courtship.waits_for(self, voice: Voice) -> Bool {
+  @rhythm(voice).is_silent() and not @rhythm(voice.partner()).is_silent()
+}
+
+// The partner's beat if there's one at about this time, or else the nearest hundredth of a second.
+pub fn Courtship.snap(self, voice: Voice, time: F64) -> Int {
+  together =
+    @rhythm(voice.partner()).beats.first_where(beat => time.is_near(F64(beat), same_instant))
+  together else ((time / 10.0).round() * 10.0).to_int_clamped()
+}
 
 // The time by which the bar has ended, and its last ripple has died away.
 pub fn Courtship.calm_at(self) -> Size {

@@ -1,3 +1,4 @@
+import test_tabs { BrowserTab, css }
 import ./courtship { Courtship }
 import ./dance { Dance }
 import ./pond { Place, Places }
@@ -15,3 +16,6 @@ pub fn courtship_of(call: [Int], answer: [Int]) -> Courtship {
     dance: Dance { petals: 6, layers: 2 },
   }
 }
+
+// The call and the answer, as the title block gives them.
+pub fn rhythms_on(tab: BrowserTab) -> List<Text> { tab.texts(css("#title-block .times")) }

@@ -1,4 +1,6 @@
 // The clock that plays a courtship out.
+import ./recording { Recording }
+import ./rhythm { bar_length }
 import ./studio
 import ./timeline { Timeline }
 
@@ -8,7 +10,7 @@ const brisk = 3.0
 // A hidden tab gets no frames, and shouldn't skip ahead when it's shown again.
 const longest_frame = 250.0
 
-type Motion = still | playing(speed: F64)
+type Motion = still | playing(speed: F64) | listening(Recording)
 
 var clock = 0.0
 var motion = Motion.still
@@ -18,6 +20,8 @@ pub live time = Size(@clock.to_int_clamped(0, @timeline.end()))
 pub live instant = @timeline.at(@time)
 pub live is_moving = @motion is not :still
 pub live is_over = @time == @timeline.end()
+pub live recording: Recording? = if @motion is :listening(open) { open } else { none }
+pub live is_listening = @recording is not none and @time < bar_length
 
 pub fn pause() { @motion = :still }
 pub fn finish() { seek(@timeline.end()) }
@@ -33,6 +37,13 @@ pub fn play() {
 }
 
 pub fn unfold() { play_unasked(0.0, brisk) }
+
+pub fn start_listening(begun: Recording, now: F64) {
+  @clock = begun.elapsed(now)
+  keep_listening(begun)
+}
+
+pub fn keep_listening(open: Recording) { @motion = :listening(open) }
 
 // Someone who prefers less motion gets the finished sheet, unless they press Play.
 fn play_unasked(from: F64, speed: F64) {
@@ -53,14 +64,18 @@ task run_clock {
   var last_frame = await Window.next_frame()
   loop {
     frame = await Window.next_frame()
-    tick(min(frame - last_frame, longest_frame))
+    tick(frame, min(frame - last_frame, longest_frame))
     last_frame = frame
   }
 }
 
-fn tick(elapsed: F64) {
+fn tick(frame: F64, elapsed: F64) {
   match @motion {
     :still => {}
+    :listening(open) => {
+      @clock = open.elapsed(frame)
+      if open.is_closed(frame) { play_unasked(F64(@time), 1.0) }
+    }
     :playing(speed) => {
       @clock += elapsed * speed * @timeline.pace(@time)
       if @is_over { pause() }

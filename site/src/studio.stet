@@ -9,3 +9,5 @@ pub fn open(chosen: Courtship) {
   @courtship = chosen
   playback.unfold()
 }
+
+pub fn amend(changed: Courtship) { @courtship = changed }

@@ -1,0 +1,34 @@
+// A sentence about what's happening on the pond, and what to do next.
+import ./courtship { Courtship }
+import ./pond { Voice }
+import ./rhythm { most_beats }
+
+pub fn while_listening(courtship: Courtship) -> Text {
+  for voice in Voice.all {
+    if courtship.waits_for(voice) { return "Listening… now reply on {voice.label}." }
+  }
+
+  if courtship.call.is_full() or courtship.answer.is_full() {
+    "Listening… a strider remembers only {most_beats} beats."
+  } else {
+    "Listening until the five seconds are up…"
+  }
+}
+
+pub fn afterward(courtship: Courtship, is_over: Bool) -> Text {
+  for voice in Voice.all {
+    if courtship.waits_for(voice) {
+      return "No reply, so the pond stays blank. You can still tap {voice.label}."
+    }
+  }
+
+  if courtship.is_silent() {
+    "The pond is still. Tap a few beats on Call, and then a few on Answer."
+  } else if courtship.petal().is_empty() {
+    "These ripples never meet. Reply sooner, or start farther apart."
+  } else if is_over {
+    "Their feet touch. Save the sheet, or tap to begin another."
+  } else {
+    "They're courting. For a new one, tap a few beats on Call, then Answer."
+  }
+}

@@ -1,0 +1,43 @@
+// The pads to tap on, and the line that says what the striders make of it.
+import ../advice
+import ../playback
+import ../studio
+import ../tapping
+
+pub table Pad | label: Str | key: Str {
+  call        | "Call"     | "f"
+  both        | "Both"     | "b"
+  answer      | "Answer"   | "j"
+}
+
+pub fn strike(pad: Pad, time: F64) {
+  match pad {
+    :call => tapping.tap(:call, time)
+    :both => tapping.tap_both(time)
+    :answer => tapping.tap(:answer, time)
+  }
+}
+
+pub view Pads() {
+  <div class="pads">
+    for pad in Pad.all {
+      // A beat falls when the pad goes down. A click with no count comes from a keyboard.
+      <button
+        class="plain pad-{pad.name}"
+        aria-label={pad.label}
+        aria-keyshortcuts={pad.key}
+        on.pointerdown={if event.button == 0 { strike(pad, event.time_stamp) }}
+        on.click={if event.click_count == 0 { strike(pad, event.time_stamp) }}
+      >
+        {pad.label}<kbd>{pad.key.upper_ascii()}</kbd>
+      </button>
+    }
+  </div>
+  <p role="status">
+    if playback.is_listening {
+      {advice.while_listening(studio.courtship)}
+    } else {
+      {advice.afterward(studio.courtship, playback.is_over)}
+    }
+  </p>
+}

@@ -1,0 +1,48 @@
+// Turns taps into beats. Its times are the page's, in milliseconds.
+import ./courtship { Courtship }
+import ./pond { Voice }
+import ./rhythm { Beat, Rhythm, bar_length }
+
+// Someone who's still tapping when the bar ends would wipe out their own rhythm. So there has to be
+// a silence this long before a tap starts a new one.
+const closing_silence = 1500.0
+
+// A reply that missed the bar is put this long after the last beat, with room left to finish it.
+const breath = 800
+const latest_reply = 3500
+
+pub type Recording { bar_began: F64, last_tap: F64 }
+
+// Starts a new bar with this tap. If the partner is still waiting for a reply, its rhythm is kept.
+pub fn Recording.begin(edit courtship: Courtship, voice: Voice, time: F64) -> Recording {
+  claim courtship.places == old courtship.places and courtship.dance == old courtship.dance
+
+  var first_beat = 0
+  if courtship.waits_for(voice) {
+    first_beat = min((courtship.rhythm(voice.partner()).beats.last() else 0) + breath, latest_reply)
+  } else {
+    courtship.silence()
+  }
+
+  var recording = Recording { bar_began: time - F64(first_beat), last_tap: time }
+  _ = recording.tap(edit courtship, voice, time)
+  recording
+}
+
+pub fn Recording.elapsed(self, time: F64) -> F64 { time - @bar_began }
+
+pub fn Recording.is_closed(self, time: F64) -> Bool {
+  time > max(@last_tap, @bar_began + F64(bar_length)) + closing_silence
+}
+
+// Whether a tap belongs to this recording, or should begin another.
+pub fn Recording.takes(self, courtship: Courtship, voice: Voice, time: F64) -> Bool {
+  if courtship.waits_for(voice) { @elapsed(time) <= F64(bar_length) } else { not @is_closed(time) }
+}
+
+// Returns false if the bar has ended, or has no room for the beat.
+pub fn Recording.tap(edit self, edit courtship: Courtship, voice: Voice, time: F64) -> Bool {
+  @last_tap = time
+  beat = Beat.of(courtship.snap(voice, @elapsed(time))) else return false
+  courtship.rhythm(voice).add(beat) is not none
+}

@@ -1,0 +1,87 @@
+import test_tabs { css, open_tab, role, wait }
+import ./helpers { rhythms_on }
+
+with test_tabs
+
+test "a call and an answer are tapped out, and the courtship then plays to its end" {
+  tab = open_tab("/")
+  tab.set_frame_rate(4)
+  tab.click("Call")
+  expect tab.texts(role(:status)) == ["Listening… now reply on Answer."]
+  wait(400ms)
+  tab.press("f")
+  wait(800ms)
+  tab.click("Answer")
+  wait(300ms)
+  tab.press("j")
+  wait(300ms)
+  tab.press_in("Answer", "enter")
+  expect rhythms_on(tab) == ["0.00, 0.40 s", "1.20, 1.50, 1.80 s"]
+  wait(40s)
+  expect tab.texts(css(".figure")) == ["36 of 36", "216"]
+  expect tab.has_text(role(:status), "Their feet touch.")
+}
+
+test "an unanswered call leaves the pond blank, and can be answered much later" {
+  tab = open_tab("/")
+  tab.set_frame_rate(4)
+  tab.click("Call")
+  always(() => tab.count(css("#sheet .lace")) == 0, () => wait(20s))
+  expect tab.has_text(role(:status), "No reply, so the pond stays blank.")
+  expect tab.attribute(css("#strider-call"), "transform") == "translate(-138 -238) rotate(0)"
+  tab.click("Answer")
+  wait(4s)
+  expect rhythms_on(tab) == ["0.00 s", "0.80 s"] and tab.count(css("#sheet .lace")) == 1
+}
+
+test "a late reply keeps its time if it's inside the bar" {
+  tab = open_tab("/")
+  tab.click("Call")
+  wait(4800ms)
+  tab.click("Answer")
+  wait(1s)
+  expect rhythms_on(tab) == ["0.00 s", "4.80 s"]
+  expect tab.has_text(role(:status), "These ripples never meet.")
+}
+
+test "Both taps together even when it's a reply that missed the bar" {
+  tab = open_tab("/")
+  tab.click("Call")
+  wait(5500ms)
+  tab.click("Both")
+  expect rhythms_on(tab) == ["0.00, 0.80 s", "0.80 s"]
+}
+
+test "someone who taps on and on keeps their first eight beats" {
+  tab = open_tab("/")
+  tab.set_frame_rate(4)
+  for _ in 0..20 {
+    tab.press("b")
+    wait(500ms)
+  }
+
+  eight = "0.00, 0.50, 1.00, 1.50, 2.00, 2.50, 3.00, 3.50 s"
+  expect rhythms_on(tab) == [eight, eight]
+  wait(2s)
+  tab.press("j")
+  expect rhythms_on(tab) == ["silent", "0.00 s"]
+}
+
+test "a key that's held down taps once, and one with Control doesn't tap" {
+  tab = open_tab("/")
+  tab.key_down("f")
+  wait(500ms)
+  tab.key_repeat("f")
+  tab.key_up("f")
+  tab.press("ctrl+j")
+  expect rhythms_on(tab) == ["0.00 s", "silent"]
+}
+
+test "choosing a study ends a recording, so the next tap doesn't add to the study" {
+  tab = open_tab("/")
+  tab.click("Call")
+  tab.click("In step")
+  wait(200ms)
+  tab.click("Call")
+  expect rhythms_on(tab) == ["0.00 s", "silent"]
+}
