@@ -73,3 +73,5 @@ h2 {
 }
 
 h2::after { content: ""; flex: 1; border-top: 1px solid var(--rule) }
+.heading { display: flex; align-items: center; gap: 0.25rem }
+.heading h2 { flex: 1 }

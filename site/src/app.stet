@@ -1,5 +1,8 @@
+import widgets/tooltips { Tooltips }
 import ./controls/gallery { Gallery }
+import ./controls/history { HistoryButtons }
 import ./controls/pads { Pads }
+import ./controls/steps { DanceSteps }
 import ./controls/transport { Transport }
 import ./keys
 import ./playback
@@ -7,7 +10,12 @@ import ./sheet/sheet { Sheet }
 import ./studio
 
 view Page() {
-  <main class="dark" on.keydown={keys.press(event)}>
+  <main
+    class="dark"
+    on.keydown={keys.press(event)}
+    on.pointerup={studio.let_go()}
+    on.pointercancel={studio.let_go()}
+  >
     <header>
       <h1>"Where Two Ripples Meet"</h1>
       <p>"Two water striders are courting. Wherever a call crosses an answer, it leaves a line."</p>
@@ -20,11 +28,16 @@ view Page() {
         <h2>"Tap a call and an answer"</h2>
         <Pads/>
       </section>
-      <Transport/>
+      <section>
+        <div class="heading"><h2>"Nudge it"</h2><HistoryButtons/></div>
+        <DanceSteps/>
+        <Transport/>
+      </section>
       <section>
         <h2>"Or borrow one"</h2>
         <Gallery/>
       </section>
     </div>
+    <Tooltips/>
   </main>
 }

@@ -4,13 +4,14 @@ import ./rhythm { bar_length }
 import ./studio
 import ./timeline { Timeline }
 
-// After a change, the new courtship unfolds this much faster than usual.
+// After a change, the finished sheet lingers for a moment, and then unfolds faster than usual.
+const linger = 1400.0
 const brisk = 3.0
 
 // A hidden tab gets no frames, and shouldn't skip ahead when it's shown again.
 const longest_frame = 250.0
 
-type Motion = still | playing(speed: F64) | listening(Recording)
+type Motion = still | lingering(left: F64) | playing(speed: F64) | listening(Recording)
 
 var clock = 0.0
 var motion = Motion.still
@@ -36,6 +37,7 @@ pub fn play() {
   @motion = :playing(1.0)
 }
 
+pub fn unfold_soon() { @motion = :lingering(linger) }
 pub fn unfold() { play_unasked(0.0, brisk) }
 
 pub fn start_listening(begun: Recording, now: F64) {
@@ -72,6 +74,7 @@ task run_clock {
 fn tick(frame: F64, elapsed: F64) {
   match @motion {
     :still => {}
+    :lingering(left) => if left > elapsed { @motion = :lingering(left - elapsed) } else { unfold() }
     :listening(open) => {
       @clock = open.elapsed(frame)
       if open.is_closed(frame) { play_unasked(F64(@time), 1.0) }

@@ -12,7 +12,7 @@ pub fn tap(voice: Voice, time: F64) {
     playback.keep_listening(recording)
   } else {
     playback.start_listening(Recording.begin(edit courtship, voice, time), time)
-    studio.amend(courtship)
+    studio.step_to(courtship)
   }
 }
 
