@@ -1,6 +1,8 @@
+import widgets/toasts { ToastList }
 import widgets/tooltips { Tooltips }
 import ./controls/gallery { Gallery }
 import ./controls/history { HistoryButtons }
+import ./controls/lanes { Lanes }
 import ./controls/pads { Pads }
 import ./controls/steps { DanceSteps }
 import ./controls/transport { Transport }
@@ -13,6 +15,7 @@ view Page() {
   <main
     class="dark"
     on.keydown={keys.press(event)}
+    on.keyup={studio.let_go()}
     on.pointerup={studio.let_go()}
     on.pointercancel={studio.let_go()}
   >
@@ -30,6 +33,10 @@ view Page() {
       </section>
       <section>
         <div class="heading"><h2>"Nudge it"</h2><HistoryButtons/></div>
+        <Lanes/>
+        <small>
+          "Drag a pin, or the bar under them all. Click to add a beat, and double-click to remove one."
+        </small>
         <DanceSteps/>
         <Transport/>
       </section>
@@ -38,6 +45,7 @@ view Page() {
         <Gallery/>
       </section>
     </div>
+    <ToastList/>
     <Tooltips/>
   </main>
 }

@@ -1,0 +1,70 @@
+import test_tabs { BrowserTab, css, open_tab, wait }
+import ../helpers { rhythms_on }
+
+with test_tabs
+
+const call = "0.00, 0.30, 0.60, 0.90, 1.20 s"
+const answer = "1.80, 2.10, 2.40, 2.70, 3.00 s"
+
+fn point_at_answer(tab: BrowserTab, at_seconds: F64, y: F64 = 10.0) {
+  lane = css("#lane-answer")
+  tab.point_at(lane, tab.bounding_box(lane).width * at_seconds / 5.0, y)
+}
+
+test "a dragged beat stops at its neighbor, and the whole drag is one step" {
+  tab = open_tab("/")
+  point_at_answer(tab, 2.1)
+  tab.pointer_down()
+  point_at_answer(tab, 2.0)
+  point_at_answer(tab, 4.0)
+  tab.pointer_up()
+  point_at_answer(tab, 1.0)
+  expect rhythms_on(tab) == [call, "1.80, 2.32, 2.40, 2.70, 3.00 s"]
+  tab.click("Undo")
+  expect rhythms_on(tab) == [call, answer] and tab.is_disabled("Undo")
+}
+
+test "the tie slides a whole rhythm, which snaps to a beat of the other" {
+  tab = open_tab("/")
+  point_at_answer(tab, 2.25, y: 36.0)
+  tab.pointer_down()
+  point_at_answer(tab, 0.77, y: 36.0)
+  tab.pointer_up()
+  expect rhythms_on(tab) == [call, "0.30, 0.60, 0.90, 1.20, 1.50 s"]
+}
+
+test "keys nudge and remove a beat" {
+  tab = open_tab("/")
+  tab.press_in("Call beat 2", "right")
+  tab.press_in("Call beat 4", "shift+left")
+  tab.press_in("Answer beat 2", "delete")
+  expect rhythms_on(tab) == ["0.00, 0.31, 0.60, 0.80, 1.20 s", "1.80, 2.40, 2.70, 3.00 s"]
+  tab.click("Undo")
+  tab.click("Undo")
+  expect rhythms_on(tab) == ["0.00, 0.31, 0.60, 0.90, 1.20 s", answer]
+}
+
+test "a double click adds a beat to the bare ruler, and removes one that's there" {
+  tab = open_tab("/")
+  point_at_answer(tab, 0.61)
+  tab.double_click(css("#lane-answer"))
+  expect rhythms_on(tab) == [call, "0.60, {answer}"]
+  wait(1s)
+  tab.double_click("Answer beat 1")
+  expect rhythms_on(tab) == [call, answer]
+}
+
+test "a tap in the middle of a drag takes the dragged beat away, and nothing breaks" {
+  tab = open_tab("/")
+  point_at_answer(tab, 3.0)
+  tab.pointer_down()
+  point_at_answer(tab, 3.5)
+  tab.press("b")
+  point_at_answer(tab, 4.0)
+  point_at_answer(tab, 4.0, y: 300.0)
+  tab.pointer_up()
+  expect rhythms_on(tab) == ["0.00 s", "0.00 s"]
+  tab.click("Shy reply")
+  point_at_answer(tab, 4.5)
+  expect rhythms_on(tab) == [call, answer]
+}
