@@ -1,5 +1,6 @@
 import widgets/toasts { ToastList }
 import widgets/tooltips { Tooltips }
+import ./controls/board { Board }
 import ./controls/gallery { Gallery }
 import ./controls/history { HistoryButtons }
 import ./controls/lanes { Lanes }
@@ -23,9 +24,7 @@ view Page() {
       <h1>"Where Two Ripples Meet"</h1>
       <p>"Two water striders are courting. Wherever a call crosses an answer, it leaves a line."</p>
     </header>
-    <div class="board">
-      <Sheet courtship={studio.courtship} instant={playback.instant}/>
-    </div>
+    <Board/>
     <div class="controls">
       <section>
         <h2>"Tap a call and an answer"</h2>
@@ -35,7 +34,7 @@ view Page() {
         <div class="heading"><h2>"Nudge it"</h2><HistoryButtons/></div>
         <Lanes/>
         <small>
-          "Drag a pin, or the bar under them all. Click to add a beat, and double-click to remove one."
+          "Drag a beat, the bar that ties them, or a starting mark on the pond. Click the ruler to add a beat, and double-click a beat to remove it."
         </small>
         <DanceSteps/>
         <Transport/>

@@ -1,4 +1,5 @@
 // The blueprint. The pond's center is the origin of its coordinates.
+import vectors { Vec2, vec2 }
 import ../courtship { Courtship }
 import ../pond { Voice, pond_radius }
 import ../timeline { Instant }
@@ -10,12 +11,27 @@ import ./paper { Paper }
 import ./strider { Strider }
 import ./title_block { TitleBlock }
 
+pub const width = 1040.0
+pub const height = 1200.0
+
+// The pond's center is this far from the sheet's left edge, and from its top.
+const inset = width / 2.0
+
+// These convert between the sheet's coordinates and percentages of its width and height.
+pub fn to_percent(point: Vec2<F64>) -> Vec2<F64> {
+  vec2((point.x + inset) / width, (point.y + inset) / height) * 100.0
+}
+
+pub fn from_percent(percent: Vec2<F64>) -> Vec2<F64> {
+  vec2(percent.x / 100.0 * width - inset, percent.y / 100.0 * height - inset)
+}
+
 pub view Sheet(courtship: Courtship, instant: Instant) {
   <svg
     id="sheet"
-    viewBox="-520 -520 1040 1200"
-    width="1040"
-    height="1200"
+    viewBox="{-inset} {-inset} {width} {height}"
+    width={width}
+    height={height}
     role="img"
     aria-label="A blueprint of two water striders, and the ornament that their ripples draw"
     fill="none"

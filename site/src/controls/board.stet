@@ -1,0 +1,105 @@
+// The sheet, with the handles that move the striders. The handles lie over the sheet and aren't
+// part of it, so they're never in a saved picture.
+import page
+import vectors { Vec2, vec2 }
+import ../playback
+import ../pond { Voice }
+import ../sheet/sheet { Sheet }
+import ../studio
+import ../tapping
+
+// How far behind its forefeet the middle of a strider's body is.
+const to_body = 55.0
+
+// A press that wanders less than this is a tap.
+const slack = 10.0
+
+data Grip { voice: Voice, pointer: Int, from: Vec2<F64>, feet: Vec2<F64>, has_moved: Bool = false }
+
+var grip: Grip? = none
+
+pub view Board() {
+  <div
+    class="board"
+    on.pointermove={follow(event)}
+    on.pointerup={release(event)}
+    on.pointercancel={@grip = none}
+  >
+    <Sheet courtship={studio.courtship} instant={playback.instant}/>
+    for voice in Voice.all { <BodyHandle voice={voice}/> }
+    for voice in Voice.all { <StartHandle voice={voice}/> }
+  </div>
+}
+
+view BodyHandle(voice: Voice) {
+  live pose = playback.instant.pose
+  live feet = @pose.carry(studio.courtship.places.start(voice))
+  live heading = (studio.courtship.places.heading(voice) + @pose.degrees).to_radians()
+  live body = sheet.to_percent(@feet - vec2(@heading.cos(), @heading.sin()) * to_body)
+
+  <div
+    class="handle body voice-{voice.name}"
+    style.left="{@body.x}%"
+    style.top="{@body.y}%"
+    on.pointerdown={take_hold(voice, @feet, event)}
+    on.pointermove={}
+  ></div>
+}
+
+view StartHandle(voice: Voice) {
+  live start = studio.courtship.places.start(voice)
+
+  <button
+    class="plain handle start voice-{voice.name}"
+    aria-label="Starting place of the {voice.name}"
+    data-tip="Drag, or use the arrow keys"
+    style.left="{sheet.to_percent(@start).x}%"
+    style.top="{sheet.to_percent(@start).y}%"
+    on.pointerdown={take_hold(voice, @start, event)}
+    on.pointermove={}
+    on.keydown={step(voice, event)}
+  ></button>
+}
+
+fn pointed_at(event: PointerEvent) -> Vec2<F64>? {
+  box = try page.rect("#sheet")
+  across = (event.client_x - box.x) / box.width
+  down = (event.client_y - box.y) / box.height
+  sheet.from_percent(vec2(across, down) * 100.0)
+}
+
+fn take_hold(voice: Voice, feet: Vec2<F64>, event: PointerEvent) {
+  if event.button != 0 { return }
+  @grip = Grip { voice, pointer: event.id, from: pointed_at(event) else return, feet }
+}
+
+fn follow(event: PointerEvent) {
+  held = @grip else return
+  moved = (pointed_at(event) else return) - held.from
+  if event.id != held.pointer or (moved.length() < slack and not held.has_moved) { return }
+  @grip = Grip { ..held, has_moved: true }
+  studio.drag((edit it) => it.places.move(held.voice, held.feet + moved))
+}
+
+// A strider can be tapped like its pad, except where a fumbled drag would then wipe out the lace.
+fn release(event: PointerEvent) {
+  held = @grip else return
+  if event.id != held.pointer { return }
+  @grip = none
+  is_safe = playback.is_listening or not playback.timeline.is_answered
+  if is_safe and not held.has_moved { tapping.tap(held.voice, event.time_stamp) }
+}
+
+fn step(voice: Voice, event: KeyEvent) {
+  direction = match event.key {
+    "ArrowLeft" => vec2(-1.0, 0.0)
+    "ArrowRight" => vec2(1.0, 0.0)
+    "ArrowUp" => vec2(0.0, -1.0)
+    "ArrowDown" => vec2(0.0, 1.0)
+    else => return
+  }
+
+  event.prevent_default()
+  stride = direction * (if event.shift { 25.0 } else { 5.0 })
+  studio.drag((edit it) => it.places.move(voice, it.places.start(voice) + stride))
+}

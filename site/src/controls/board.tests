@@ -1,0 +1,60 @@
+import test_tabs { BrowserTab, css, open_tab, wait }
+import ../helpers { rhythms_on }
+
+with test_tabs
+
+fn start_of(tab: BrowserTab, voice: Str) -> Text? {
+  tab.attribute(css("#start-{voice}"), "transform")
+}
+
+// In this window the sheet is drawn at one pixel to a unit.
+fn open_full_size() -> BrowserTab {
+  tab = open_tab("/")
+  tab.resize(1800, 1232)
+  tab.click("Finish")
+  tab
+}
+
+test "dragging a starting mark redraws the lace, and the whole drag is one step" {
+  tab = open_full_size()
+  lace = tab.attribute(css("#sheet .petal-0 .lace"), "d")
+  tab.hover("Starting place of the call")
+  tab.pointer_down()
+  tab.point_at(css("#sheet"), 0.0, 100.0)
+  tab.point_at(css("#sheet"), -102.0, 82.0)
+  tab.pointer_up()
+  tab.point_at(css("#sheet"), 300.0, 300.0)
+  expect start_of(tab, "call") == "translate(-102 82)" and tab.is_visible("80 mm")
+  expect tab.attribute(css("#sheet .petal-0 .lace"), "d") != lace
+  tab.click("Undo")
+  expect tab.attribute(css("#sheet .petal-0 .lace"), "d") == lace and tab.is_disabled("Undo")
+}
+
+test "a finger's drag stops at the bank, and ends if it's interrupted" {
+  tab = open_full_size()
+  tab.finger_down("Starting place of the answer", 19.2, 19.2)
+  tab.finger_move(css("#sheet"), 500.0, 0.0)
+  tab.cancel_touch()
+  tab.point_at(css("#sheet"), 0.0, 300.0)
+  expect start_of(tab, "answer") == "translate(349 0)"
+  wait(2s)
+  expect tab.is_visible("0 of 36")
+}
+
+test "the arrow keys move a starting place" {
+  tab = open_tab("/")
+  tab.press_in("Starting place of the answer", "down")
+  tab.press_in("Starting place of the answer", "shift+left")
+  expect start_of(tab, "answer") == "translate(113 -233)"
+}
+
+test "a strider can be tapped on a clear pond, but a click on one never wipes out lace" {
+  tab = open_full_size()
+  tab.click(css(".body.voice-call"))
+  expect tab.is_disabled("Undo")
+  tab.click("Clear")
+  tab.click(css(".body.voice-call"))
+  wait(500ms)
+  tab.click(css(".body.voice-answer"))
+  expect rhythms_on(tab) == ["0.00 s", "0.50 s"]
+}
