@@ -35,14 +35,13 @@ main {
   padding: 0.75rem;
 }
 
+h1, h2, p { margin: 0 }
+small { color: var(--pale); font-size: 0.78rem; line-height: 1.35 }
 h1 { font-size: clamp(1.6rem, 2.6vw, 2.3rem); font-style: italic; font-weight: 400; line-height: 1.1 }
 header p { margin-top: 0.3rem; color: var(--pale) }
 
 .board { position: relative; box-shadow: 0 12px 50px #0008; user-select: none }
 #sheet { display: block; width: 100%; height: auto }
-
-/* What moves gets a layer of its own, so that the finished lace isn't painted again in each frame. */
-#sheet .moving { will-change: opacity }
 
 /* With room for two columns, the sheet is as tall as the window, and the controls are beside it. */
 @media (min-width: 46rem) and (orientation: landscape) {

@@ -22,7 +22,7 @@ view Page() {
   >
     <header>
       <h1>"Where Two Ripples Meet"</h1>
-      <p>"Two water striders are courting. Wherever a call crosses an answer, it leaves a line."</p>
+      <p>"Two water striders court, and their crossing ripples draft the lace."</p>
     </header>
     <Board/>
     <div class="controls">
@@ -40,7 +40,7 @@ view Page() {
         <Transport/>
       </section>
       <section>
-        <h2>"Or borrow one"</h2>
+        <h2>"Or start from a study"</h2>
         <Gallery/>
       </section>
     </div>

@@ -43,8 +43,6 @@ pub view Sheet(courtship: Courtship, instant: Instant) {
     <clipPath id="bank"><circle r={pond_radius}/></clipPath>
     <g clip-path="url(#bank)">
       <Rosette courtship={courtship} done={instant.done}/>
-    </g>
-    <g class="moving" clip-path="url(#bank)">
       // The lines stay where they were drawn while the striders glide away.
       if instant.now is some(now) {
         <Exchange courtship={courtship} now={now} pose={courtship.dance.pose(instant.done)}/>

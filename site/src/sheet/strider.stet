@@ -11,7 +11,6 @@ const body = "M-27 0C-29 -8 -50 -8 -60 -5L-94 0L-60 5C-50 8 -29 8 -27 0Z"
 pub view Strider(voice: Voice, places: Places, pose: Pose) {
   <g
     id="strider-{voice.name}"
-    class="moving"
     transform={strokes.standing(voice, places, pose)}
     stroke={ink.color(voice)}
     stroke-width="1.4"
