@@ -3,6 +3,7 @@ import widgets/tooltips { Tooltips }
 import ./controls/board { Board }
 import ./controls/gallery { Gallery }
 import ./controls/history { HistoryButtons }
+import ./controls/keepsake { Keepsake }
 import ./controls/lanes { Lanes }
 import ./controls/pads { Pads }
 import ./controls/steps { DanceSteps }
@@ -42,6 +43,10 @@ view Page() {
       <section>
         <h2>"Or start from a study"</h2>
         <Gallery/>
+      </section>
+      <section>
+        <h2>"Keep the sheet"</h2>
+        <Keepsake/>
       </section>
     </div>
     <ToastList/>

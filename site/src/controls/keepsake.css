@@ -1,0 +1,1 @@
+.keepsake { display: flex; flex-wrap: wrap; gap: 0.5rem }

@@ -1,0 +1,32 @@
+import test_tabs { becomes_true, css, open_tab, wait }
+
+with test_tabs
+
+test "a sheet that's saved midway has just what the screen shows, with both rhythms" {
+  tab = open_tab("/")
+  tab.type("Progress", "399")
+  tab.click("Play")
+  tab.click("Save SVG")
+  wait(1s)
+  saved = tab.downloads()[0].text()
+  expect saved.contains(`xmlns="http://www.w3.org/2000/svg"`)
+  expect saved.split_text(`class="lace"`).list().size - 1 == 15
+  expect saved.contains("0.00, 0.30, 0.60, 0.90, 1.20 s")
+  expect saved.contains("1.80, 2.10, 2.40, 2.70, 3.00 s")
+  for (selector, name) in [
+    ("#wet-petal .lace", "d"), ("#ring-call-4", "r"), ("#strider-call", "transform"),
+  ] {
+    expect saved.contains("{name}=\"{tab.attribute(css(selector), name) else "missing"}\"")
+  }
+}
+
+test "the PNG is three times the sheet's size, and isn't blank" {
+  tab = open_tab("/")
+  tab.click("Finish")
+  tab.click("Save PNG")
+  expect becomes_true(30s, () => tab.downloads().size == 1)
+  file = tab.downloads()[0]
+  expect file.name == "where-two-ripples-meet.png"
+  expect file.body.be32(16) == 3120 and file.body.be32(20) == 3600
+  expect file.body.size > 1_000_000
+}
