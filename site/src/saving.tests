@@ -30,3 +30,11 @@ test "the PNG is three times the sheet's size, and isn't blank" {
   expect file.body.be32(16) == 3120 and file.body.be32(20) == 3600
   expect file.body.size > 1_000_000
 }
+
+test "a title goes on the saved sheet, and typing it doesn't tap the pads" {
+  tab = open_tab("/")
+  tab.type("Title", "for jo & <b>")
+  expect tab.texts(css("#title")) == ["for jo & <b>"] and tab.is_disabled("Undo")
+  tab.click("Save SVG")
+  expect tab.downloads()[0].text().contains("for jo &amp; &lt;b&gt;")
+}

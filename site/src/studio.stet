@@ -5,6 +5,7 @@ import ./playback
 import ./studies
 
 pub var courtship = studies.shy_reply
+pub var title = ""
 pub var history = History<Courtship>.new()
 
 // All the changes that one drag makes are a single step for Undo.
@@ -65,3 +66,5 @@ fn show_restored() {
   @is_dragging = false
   playback.finish()
 }
+
+pub fn rename(typed: Str) { @title = typed }

@@ -7,6 +7,7 @@ import ../pond { Voice }
 import ../sheet/sheet { Sheet }
 import ../studio
 import ../tapping
+import ../titles
 
 // How far behind its forefeet the middle of a strider's body is.
 const to_body = 55.0
@@ -25,7 +26,11 @@ pub view Board() {
     on.pointerup={release(event)}
     on.pointercancel={@grip = none}
   >
-    <Sheet courtship={studio.courtship} instant={playback.instant}/>
+    <Sheet
+      title={titles.tidy(studio.title)}
+      courtship={studio.courtship}
+      instant={playback.instant}
+    />
     for voice in Voice.all { <BodyHandle voice={voice}/> }
     for voice in Voice.all { <StartHandle voice={voice}/> }
   </div>

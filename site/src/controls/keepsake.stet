@@ -1,9 +1,18 @@
 // The ways to keep a sheet.
 import icons { Icon }
 import ../saving
+import ../studio
+import ../titles
 
 pub view Keepsake() {
   <div class="keepsake">
+    <input
+      aria-label="Title"
+      placeholder="Give it a title"
+      maxlength={titles.longest}
+      value={studio.title}
+      on.input={studio.rename(value)}
+    />
     <button class="primary" disabled={saving.save_png.running} on.click={saving.save_png()}>
       <Icon name={icons.download}/>"Save PNG"
     </button>

@@ -26,7 +26,7 @@ pub fn from_percent(percent: Vec2<F64>) -> Vec2<F64> {
   vec2(percent.x / 100.0 * width - inset, percent.y / 100.0 * height - inset)
 }
 
-pub view Sheet(courtship: Courtship, instant: Instant) {
+pub view Sheet(title: Str, courtship: Courtship, instant: Instant) {
   <svg
     id="sheet"
     viewBox="{-inset} {-inset} {width} {height}"
@@ -49,7 +49,7 @@ pub view Sheet(courtship: Courtship, instant: Instant) {
       }
     </g>
     <Dimensions places={courtship.places}/>
-    <TitleBlock courtship={courtship} done={instant.done}/>
+    <TitleBlock title={title} courtship={courtship} done={instant.done}/>
     for voice in Voice.all {
       <Strider voice={voice} places={courtship.places} pose={instant.pose}/>
     }

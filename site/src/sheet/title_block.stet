@@ -2,11 +2,12 @@
 import ../courtship { Courtship }
 import ../pond { Voice }
 import ../rhythm { Rhythm, bar_length, seconds }
+import ../titles
 import ./ink
 
 const staff_width = 390
 
-pub view TitleBlock(courtship: Courtship, done: Size) {
+pub view TitleBlock(title: Str, courtship: Courtship, done: Size) {
   live lines = courtship.petal().size
 
   <g id="title-block" transform="translate(-504 504)" fill={ink.pale} font-size="13">
@@ -19,10 +20,10 @@ pub view TitleBlock(courtship: Courtship, done: Size) {
       y="76"
       fill={ink.white}
       font-family={ink.script}
-      font-size="32"
+      font-size={titles.font_size(title, 310.0)}
       font-style="italic"
     >
-      "A courtship"
+      {title}
     </text>
     <text x="20" y="128">"Each white line is the path of a point"</text>
     <text x="20" y="146">"where a call crossed an answer."</text>
