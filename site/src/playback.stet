@@ -58,7 +58,10 @@ fn play_unasked(from: F64, speed: F64) {
 }
 
 // The page opens partway through, so that there's lace to see at once, and more being made.
-task open_midway { play_unasked(F64(@timeline.end()) * 0.25, 0.5) }
+// A link may already have started a courtship of its own.
+task open_midway {
+  if not @is_moving { play_unasked(F64(@timeline.end()) * 0.25, 0.5) }
+}
 
 task run_clock {
   run while @is_moving

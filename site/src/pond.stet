@@ -20,8 +20,10 @@ pub fn Voice.partner(self) -> Voice {
   if self == :call { :answer } else { :call }
 }
 
+pub type Coordinate = Int where -1000 <= it <= 1000
+
 // Where a strider's forefeet rest.
-pub data Place { x: Int where -1000 <= it <= 1000, y: Int where -1000 <= it <= 1000 }
+pub data Place { x: Coordinate, y: Coordinate }
 
 pub fn Place.point(self) -> Vec2<F64> { vec2(F64(@x), F64(@y)) }
 

@@ -1,6 +1,7 @@
 // The ways to keep a sheet.
 import icons { Icon }
 import ../saving
+import ../sharing
 import ../studio
 import ../titles
 
@@ -17,5 +18,6 @@ pub view Keepsake() {
       <Icon name={icons.download}/>"Save PNG"
     </button>
     <button aria-label="Save SVG" on.click={saving.save_svg()}>"SVG"</button>
+    <button on.click={sharing.copy_link()}><Icon name={icons.link}/>"Copy link"</button>
   </div>
 }

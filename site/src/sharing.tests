@@ -1,0 +1,33 @@
+import test_tabs { css, open_tab, wait }
+import ./helpers { rhythms_on }
+
+with test_tabs
+
+test "a friend who opens a copied link sees the same courtship from its start" {
+  tab = open_tab("/")
+  tab.click("Circling")
+  tab.type("Title", "100% for Zoë_#1")
+  tab.click("Copy link")
+  (_, fragment) = (tab.copied() else "").cut('#')
+  friend = open_tab("/#{fragment else ""}", browser: "friend")
+  expect rhythms_on(friend) == rhythms_on(tab) and friend.is_visible("68 mm")
+  expect friend.texts(css("#title")) == ["100% for Zoë_#1"] and friend.is_visible("0 of 24")
+}
+
+test "a tapped courtship outlasts a reload" {
+  tab = open_tab("/")
+  wait(1s)
+  expect tab.address() == "/"
+  tab.click("Call")
+  wait(700ms)
+  tab.click("Answer")
+  wait(500ms)
+  tab.reload()
+  expect rhythms_on(tab) == ["0.00 s", "0.70 s"]
+}
+
+test "a broken link says so, and opens on the usual study" {
+  tab = open_tab("/#0.300_18")
+  expect tab.is_visible("That link doesn't hold a whole courtship.")
+  expect tab.is_visible("9 of 36")
+}
