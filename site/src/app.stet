@@ -5,7 +5,7 @@ import ./controls/gallery { Gallery }
 import ./controls/history { HistoryButtons }
 import ./controls/keepsake { Keepsake }
 import ./controls/lanes { Lanes }
-import ./controls/pads { Pads }
+import ./controls/pads { MuteButton, Pads }
 import ./controls/steps { DanceSteps }
 import ./controls/transport { Transport }
 import ./keys
@@ -28,7 +28,7 @@ view Page() {
     <Board/>
     <div class="controls">
       <section>
-        <h2>"Tap a call and an answer"</h2>
+        <div class="heading"><h2>"Tap a call and an answer"</h2><MuteButton/></div>
         <Pads/>
       </section>
       <section>

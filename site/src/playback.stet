@@ -1,6 +1,8 @@
 // The clock that plays a courtship out.
+import ./pond { Voice }
 import ./recording { Recording }
 import ./rhythm { bar_length }
+import ./sound
 import ./studio
 import ./timeline { Timeline }
 
@@ -83,8 +85,19 @@ fn tick(frame: F64, elapsed: F64) {
       if open.is_closed(frame) { play_unasked(F64(@time), 1.0) }
     }
     :playing(speed) => {
-      @clock += elapsed * speed * @timeline.pace(@time)
+      step = elapsed * speed * @timeline.pace(@time)
+      sound_beats(@clock, @clock + step)
+      @clock += step
       if @is_over { pause() }
+    }
+  }
+}
+
+// Only the first exchange is heard, since the later ones go by too fast to be a tune.
+fn sound_beats(from: F64, to: F64) {
+  for voice in Voice.all {
+    for index, beat in studio.courtship.rhythm(voice).beats {
+      if from <= F64(beat) < to { sound.play(voice, index) }
     }
   }
 }

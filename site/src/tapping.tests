@@ -85,3 +85,24 @@ test "choosing a study ends a recording, so the next tap doesn't add to the stud
   tab.click("Call")
   expect rhythms_on(tab) == ["0.00 s", "silent"]
 }
+
+test "taps are recorded with the sound off" {
+  tab = open_tab("/")
+  tab.click("Mute")
+  tab.click("Both")
+  expect tab.is_visible("Unmute") and rhythms_on(tab) == ["0.00 s", "0.00 s"]
+}
+
+test "two fingers tap together, and lifting them doesn't tap again" {
+  tab = open_tab("/")
+  tab.finger_down(css(".pad-call"), 20.0, 20.0)
+  wait(20ms)
+  tab.finger_down(css(".pad-answer"), 20.0, 20.0, finger: 2)
+  tab.finger_up(finger: 2)
+  tab.finger_up()
+  wait(480ms)
+  tab.finger_down(css(".pad-call"), 20.0, 20.0)
+  wait(150ms)
+  tab.finger_up()
+  expect rhythms_on(tab) == ["0.00, 0.50 s", "0.00 s"]
+}

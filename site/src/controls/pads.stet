@@ -1,6 +1,8 @@
 // The pads to tap on, and the line that says what the striders make of it.
+import icons { Icon }
 import ../advice
 import ../playback
+import ../sound
 import ../studio
 import ../tapping
 
@@ -40,4 +42,17 @@ pub view Pads() {
       {advice.afterward(studio.courtship, playback.is_over)}
     }
   </p>
+}
+
+pub view MuteButton() {
+  live label = if sound.is_muted { "Unmute" } else { "Mute" }
+
+  <button
+    class="ghost small icon"
+    aria-label={@label}
+    data-tip="Sound on or off"
+    on.click={sound.toggle()}
+  >
+    <Icon name={if sound.is_muted { icons.volume_x } else { icons.volume_2 }}/>
+  </button>
 }
