@@ -16,13 +16,16 @@
 /* The look's grays become the blues of a drawing office. */
 :root, .dark {
   --background: var(--desk);
+  --foreground: #f2f7fd;
+  --primary-text: var(--pale);
+  --sidebar: var(--desk);
   --card: #0f2747;
   --popover: #143459;
   --muted: #143459;
   --secondary: #143459;
   --accent: #1a416f;
   --border: var(--rule);
-  --input: #5f86b0;
+  --input: #7399c2;
   --muted-foreground: var(--pale);
 }
 

@@ -10,7 +10,7 @@ type Handle = pin(index: Int) | tie
 data Grip { handle: Handle, client_x: F64, time: Int }
 
 pub view Lanes() {
-  <div class="lanes">
+  <div class="lanes" role="group" aria-label="Beats" tabindex="-1">
     for voice in Voice.all { <Lane voice={voice}/> }
     <div class="scale" aria-hidden="true">
       for second in 0..=bar_length / 1000 {
@@ -65,7 +65,7 @@ view Lane(voice: Voice) {
   <div
     id="lane-{voice.name}"
     class="lane voice-{voice.name}"
-    tabindex="-1"
+    role="presentation"
     on.click={if event.target_is_self { add(event) }}
     on.pointermove={follow(event)}
     on.pointerup={@grip = none}

@@ -12,7 +12,7 @@ pub view Dimensions(places: Places) {
     for voice in Voice.all {
       side = if voice == :call { -1 } else { 1 }
       <path
-        d="M29 0H{@half - 11.0}m-10 -3l10 3l-10 3"
+        d="M29 0H{@half - 14.0}m-10 -3l10 3l-10 3"
         transform="scale({side} 1)"
         stroke={ink.color(voice)}
       />
@@ -42,6 +42,7 @@ pub view Dimensions(places: Places) {
   for voice in Voice.all {
     start = places.start(voice)
     <g id="start-{voice.name}" transform="translate({start.x} {start.y})" stroke={ink.color(voice)}>
+      <circle r="13" fill={ink.paper} stroke-width="0.8"/>
       <circle r="7" stroke-width="1.4"/>
       <path d="M-7 0H7A7 7 0 0 1 0 7V-7A7 7 0 0 0 -7 0" fill={ink.color(voice)} stroke="none"/>
     </g>

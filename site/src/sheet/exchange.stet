@@ -9,6 +9,7 @@ import ./strokes
 
 pub view Exchange(courtship: Courtship, now: Size, pose: Pose) {
   live places = courtship.places
+  live pen = ornament.pen_for(courtship)
   live lines = courtship.lines(now)
   live growing = @lines.filter(line => line.is_growing(@places.gap(), now))
 
@@ -20,6 +21,7 @@ pub view Exchange(courtship: Courtship, now: Size, pose: Pose) {
       id="wet-petal"
       curves={strokes.curves(@lines, @places)}
       tips={strokes.tips(@lines, @places)}
+      pen={@pen}
       places={@places}
       pose={pose}
     />

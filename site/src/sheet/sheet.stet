@@ -37,6 +37,7 @@ pub view Sheet(title: Str, courtship: Courtship, instant: Instant) {
     fill="none"
     stroke-linecap="round"
     stroke-linejoin="round"
+    text-rendering="geometricPrecision"
     font-family={ink.lettering}
   >
     <Paper/>

@@ -1,0 +1,107 @@
+#!/usr/bin/env python3
+"""Saves a sheet from the built site, and compares each file with the screen, pixel by pixel.
+
+Page tests can't do this. They don't read the screen's pixels, or apply the site's content policy.
+"""
+import base64
+import functools
+import http.server
+import os
+import pathlib
+import sys
+import tempfile
+import threading
+
+sys.dont_write_bytecode = True
+from support.chromium import Chromium, find_chromium, wait_until
+
+# This is the largest ornament that the page can draw: 64 lines in each of 72 petals.
+LARGEST = "0.110.350.720.1230.1800.2510.3300_400.930.1540.2110.2870.3420.4090.4500_-138.-238.138.-238_18.4_For%20Zo%C3%AB"
+
+# Counts the pixels where two pictures of the sheet plainly differ, at the PNG's size.
+COUNT_DIFFERENCES = """async (...sources) => {
+  const [a, b] = await Promise.all(sources.map(async source => {
+    const image = new Image();
+    image.src = source;
+    await image.decode();
+    const pen = new OffscreenCanvas(3120, 3600).getContext("2d");
+    pen.drawImage(image, 0, 0, 3120, 3600);
+    return pen.getImageData(0, 0, 3120, 3600).data;
+  }));
+  let count = 0;
+  for (let red = 0; red < a.length; red += 4) count += Math.abs(a[red] - b[red]) > 100;
+  return count;
+}"""
+
+CLICK = """label => [...document.querySelectorAll("button")]
+  .find(button => button.textContent == label).click()"""
+
+SCRUB = """value => {
+  const slider = document.querySelector("[aria-label=Progress]");
+  slider.value = value;
+  slider.dispatchEvent(new Event("input", { bubbles: true }));
+}"""
+
+# The edges of letters are smoothed a little differently on the screen.
+MOST_DIFFERENCES = 200
+
+
+class QuietHandler(http.server.SimpleHTTPRequestHandler):
+    def log_message(self, *_):
+        pass
+
+
+def serve(folder):
+    handler = functools.partial(QuietHandler, directory=folder)
+    server = http.server.ThreadingHTTPServer(("127.0.0.1", 0), handler)
+    threading.Thread(target=server.serve_forever, daemon=True).start()
+    return f"http://127.0.0.1:{server.server_port}/"
+
+
+def photograph_sheet(browser):
+    box = browser.call("() => document.querySelector('#sheet').getBoundingClientRect().toJSON()")
+    clip = {key: box[key] for key in ("x", "y", "width", "height")}
+    shot = browser.send("Page.captureScreenshot", clip={**clip, "scale": 1})
+    return "data:image/png;base64," + shot["data"]
+
+
+def save(browser, button, file, media_type):
+    browser.call(CLICK, button)
+    wait_until(file.exists)
+    return f"data:{media_type};base64," + base64.b64encode(file.read_bytes()).decode()
+
+
+def compare(browser, folder):
+    browser.send("Browser.setDownloadBehavior", behavior="allow", downloadPath=str(folder))
+    browser.send(
+        "Emulation.setDeviceMetricsOverride",
+        width=1800, height=1232, deviceScaleFactor=3, mobile=False,
+    )
+    browser.send("Page.navigate", url=serve(os.environ["SITE"]) + "#" + LARGEST)
+    wait_until(lambda: browser.call("() => document.body?.textContent.includes('of 72')"))
+    browser.call(SCRUB, 963)
+
+    files = {
+        "PNG": save(browser, "Save PNG", folder / "where-two-ripples-meet.png", "image/png"),
+        "SVG": save(browser, "SVG", folder / "where-two-ripples-meet.svg", "image/svg+xml"),
+    }
+    screen = photograph_sheet(browser)
+    browser.call(SCRUB, 964)
+    moment_later = photograph_sheet(browser)
+
+    browser.send("Page.navigate", url="about:blank")
+    for name, picture in files.items():
+        differences = browser.call(COUNT_DIFFERENCES, screen, picture)
+        print(f"The {name} differs from the screen in {differences} of 11 million pixels.")
+        assert differences <= MOST_DIFFERENCES
+
+    # The comparison has to be sharp enough to see that the ripples have moved on.
+    assert browser.call(COUNT_DIFFERENCES, screen, moment_later) > MOST_DIFFERENCES
+
+
+if not find_chromium():
+    pathlib.Path(os.environ["SKIP_FILE"]).write_text("There's no Chromium here.")
+else:
+    with tempfile.TemporaryDirectory(ignore_cleanup_errors=True) as scratch:
+        with Chromium(scratch) as chromium:
+            compare(chromium, pathlib.Path(scratch))
