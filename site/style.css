@@ -14,11 +14,8 @@
 }
 
 /* The look's grays become the blues of a drawing office. */
-:root, .dark {
+:root:has(.dark), .dark {
   --background: var(--desk);
-  --foreground: #f2f7fd;
-  --primary-text: var(--pale);
-  --sidebar: var(--desk);
   --card: #0f2747;
   --popover: #143459;
   --muted: #143459;
@@ -43,6 +40,9 @@ small { color: var(--pale); font-size: 0.78rem; line-height: 1.35 }
 h1 { font-size: clamp(1.6rem, 2.6vw, 2.3rem); font-style: italic; font-weight: 400; line-height: 1.1 }
 header p { margin-top: 0.3rem; color: var(--pale) }
 
+/* A toast in its usual corner would cover the buttons that save. */
+.toasts { --toasts-inset: 1rem 1rem auto auto }
+
 .board { position: relative; box-shadow: 0 12px 50px #0008; user-select: none }
 #sheet { display: block; width: 100%; height: auto }
 
@@ -61,7 +61,7 @@ header p { margin-top: 0.3rem; color: var(--pale) }
 }
 
 .controls, .controls > section { display: grid; grid-template-columns: minmax(0, 1fr); align-content: start }
-.controls { gap: clamp(0.7rem, 4vh - 1.2rem, 1.75rem) }
+.controls { gap: clamp(0.7rem, 14vh - 5.4rem, 2.5rem) }
 .controls > section { gap: 0.5rem }
 
 h2 {

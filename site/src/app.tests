@@ -11,3 +11,18 @@ test "the title block carries both rhythms, and the sheet gives the starting dis
   expect tab.texts(css(".figure")) == ["36 of 36", "900"]
   expect tab.texts(css("#dimension")) == ["55 mm"]
 }
+
+test "the whole sheet and the pads are on the first screen, on a phone and on a laptop" {
+  (width, height) = each((360, 740), (1024, 700), (1440, 900))
+  tab = open_tab("/")
+  tab.resize(width, height)
+  expect not tab.overflows_horizontally(css("html"))
+  for box in tab.bounding_boxes(css("#sheet, .pads")) { expect box.y + box.height <= F64(height) }
+}
+
+test "the page survives someone who presses things at random" {
+  set_time_limit(120s)
+  tab = open_tab("/")
+  tab.set_frame_rate(4)
+  tab.run_random_steps(60)
+}

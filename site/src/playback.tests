@@ -19,10 +19,10 @@ test "a replay starts from a blank pond, in real time, and can be paused and res
   wait(750ms)
   tab.click("Pause")
   wait(5s)
-  expect tab.count(css("#rings circle")) == 3 and tab.count(css("#sheet .lace")) == 0
+  expect tab.count(css(".ring")) == 3 and tab.count(css("#sheet .lace")) == 0
   tab.click("Play")
   wait(3s)
-  expect tab.count(css("#rings circle")) == 10 and tab.count(css("#sheet .lace")) == 1
+  expect tab.count(css(".ring")) == 10 and tab.count(css("#sheet .lace")) == 1
 }
 
 test "the slider goes to any part of a study, and stays there" {

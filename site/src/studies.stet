@@ -40,7 +40,7 @@ pub const all: List<Study> = [
     courtship: Courtship {
       call: evenly(6, from: 1500, step: 600),
       answer: evenly(6, from: 0, step: 600),
-      places: between(Place { x: -345, y: 0 }, Place { x: -5, y: 0 }),
+      places: between(Place { x: -345, y: -20 }, Place { x: -10, y: 40 }),
       dance: Dance { petals: 12, layers: 2 },
     },
   },

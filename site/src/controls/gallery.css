@@ -16,3 +16,7 @@ button:hover { background: var(--card) }
 button[aria-pressed="true"] { border-color: var(--pale); background: var(--muted); color: white }
 svg { width: 4.2rem; height: 4.2rem }
 svg :global(.lace) { stroke-width: 5 }
+
+@media (max-height: 45rem) {
+  svg { width: 2rem; height: 2rem }
+}

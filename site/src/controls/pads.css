@@ -1,7 +1,6 @@
-.pads { display: grid; grid-template-columns: 2fr 1fr 2fr; gap: 0.5rem }
+.pads { --voice: var(--pale); display: grid; grid-template-columns: 2fr 1fr 2fr; gap: 0.5rem }
 
-button {
-  --voice: var(--pale);
+.pads button {
   display: grid;
   place-content: center;
   justify-items: center;
@@ -24,10 +23,10 @@ button {
 
 .pad-call { --voice: var(--call); --source: 0% }
 .pad-answer { --voice: var(--answer); --source: 100% }
-button:hover { background-color: var(--card) }
-button:active { background-color: color-mix(in srgb, var(--voice) 30%, transparent); transition: none }
+.pads button:hover { background-color: var(--card) }
+.pads button:active { background-color: color-mix(in srgb, var(--voice) 30%, transparent); transition: none }
 
-kbd { padding: 0 0.35rem; color: inherit; font: 0.7rem/1.5 var(--lettering) }
+kbd { background: var(--desk); padding: 0 0.35rem; color: inherit; font: 0.7rem/1.5 var(--lettering) }
 @media (hover: none) { kbd { display: none } }
 
 /* Two lines are kept for it, so that nothing below moves when its words change. */

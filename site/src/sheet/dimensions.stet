@@ -39,6 +39,9 @@ pub view Dimensions(places: Places) {
       {millimeters(places.distance())}
     </text>
   </g>
+}
+
+pub view StartMarks(places: Places) {
   for voice in Voice.all {
     start = places.start(voice)
     <g id="start-{voice.name}" transform="translate({start.x} {start.y})" stroke={ink.color(voice)}>

@@ -7,6 +7,9 @@ import ./ink
 import ./ornament { Petal }
 import ./strokes
 
+// A new ring is too small to see, so the water glints for this long under the feet that tapped.
+const glint = 300.0
+
 pub view Exchange(courtship: Courtship, now: Size, pose: Pose) {
   live places = courtship.places
   live pen = ornament.pen_for(courtship)
@@ -43,7 +46,17 @@ view Rings(voice: Voice, courtship: Courtship, now: Size) {
 
   for index, beat in courtship.rhythm(voice).beats key index {
     age = F64(ripples.radius(beat, @gap, now) else continue)
+    if age < glint {
+      <circle
+        cx={@feet.x}
+        cy={@feet.y}
+        r="26"
+        fill={ink.color(voice)}
+        opacity={0.5 * (1.0 - age / glint)}
+      />
+    }
     <circle
+      class="ring"
       id="ring-{voice.name}-{index}"
       cx={@feet.x}
       cy={@feet.y}

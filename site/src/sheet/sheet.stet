@@ -3,7 +3,7 @@ import vectors { Vec2, vec2 }
 import ../courtship { Courtship }
 import ../pond { Voice, pond_radius }
 import ../timeline { Instant }
-import ./dimensions { Dimensions }
+import ./dimensions { Dimensions, StartMarks }
 import ./exchange { Exchange }
 import ./ink
 import ./ornament { Rosette }
@@ -44,15 +44,17 @@ pub view Sheet(title: Str, courtship: Courtship, instant: Instant) {
     <clipPath id="bank"><circle r={pond_radius}/></clipPath>
     <g clip-path="url(#bank)">
       <Rosette courtship={courtship} done={instant.done}/>
+      <Dimensions places={courtship.places}/>
       // The lines stay where they were drawn while the striders glide away.
       if instant.now is some(now) {
         <Exchange courtship={courtship} now={now} pose={courtship.dance.pose(instant.done)}/>
       }
     </g>
-    <Dimensions places={courtship.places}/>
     <TitleBlock title={title} courtship={courtship} done={instant.done}/>
     for voice in Voice.all {
       <Strider voice={voice} places={courtship.places} pose={instant.pose}/>
     }
+    // Until they glide away, the striders mark their own starting places.
+    if instant.pose.scale < 1.0 { <StartMarks places={courtship.places}/> }
   </svg>
 }
