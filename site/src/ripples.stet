@@ -72,6 +72,8 @@ fn follow(call: Beat, answer: Beat, gap: Gap, now: Size) -> Line? {
   var crossings = List<Crossing>()
   for piece in 0..=pieces {
     invariant every point in crossings { is_meeting(point, call, answer, gap, now) }
+    invariant if piece > 0 { crossings[0].doubled_time == call + answer + gap }
+    invariant if piece > pieces { crossings[pieces].doubled_time == 2 * latest }
 
     spread = gap + overlap * piece * piece / (pieces * pieces)
     prove gap <= spread <= gap + overlap
@@ -103,8 +105,12 @@ spec fn have_met(call: Int, answer: Int, gap: Int, now: Int) -> Bool {
   (answer - call).abs() < gap and (now - call) + (now - answer) > gap
 }
 
+// The line runs from the first touch to the latest, through points where its ripples met.
 spec fn is_true(line: Line, gap: Gap, now: Size) -> Bool {
+  latest = min(now, min(line.call, line.answer) + gap)
   line.crossings.size > 1
+    and line.crossings[0].doubled_time == line.call + line.answer + gap
+    and line.crossings[line.crossings.size - 1].doubled_time == 2 * latest
     and every point in line.crossings { is_meeting(point, line.call, line.answer, gap, now) }
 }
 
