@@ -29,7 +29,7 @@ COUNT_DIFFERENCES = """async (...sources) => {
     return pen.getImageData(0, 0, 3120, 3600).data;
   }));
   let count = 0;
-  for (let red = 0; red < a.length; red += 4) count += Math.abs(a[red] - b[red]) > 100;
+  for (let red = 0; red < a.length; red += 4) count += Math.abs(a[red] - b[red]) > 64;
   return count;
 }"""
 
@@ -42,8 +42,8 @@ SCRUB = """value => {
   slider.dispatchEvent(new Event("input", { bubbles: true }));
 }"""
 
-# The edges of letters are smoothed a little differently on the screen.
-MOST_DIFFERENCES = 200
+# A few edges may be smoothed a little differently on the screen.
+MOST_DIFFERENCES = 100
 
 
 class QuietHandler(http.server.SimpleHTTPRequestHandler):
