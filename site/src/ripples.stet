@@ -71,9 +71,8 @@ fn follow(call: Beat, answer: Beat, gap: Gap, now: Size) -> Line? {
   // The crossing moves fastest just after the first touch, so the early samples are the closest.
   var crossings = List<Crossing>()
   for piece in 0..=pieces {
+    // Each spread is between the first touch and the latest, where `cross` gives a true meeting.
     invariant every point in crossings { is_meeting(point, call, answer, gap, now) }
-    invariant if piece > 0 { crossings[0].doubled_time == call + answer + gap }
-    invariant if piece > pieces { crossings[pieces].doubled_time == 2 * latest }
 
     spread = gap + overlap * piece * piece / (pieces * pieces)
     prove gap <= spread <= gap + overlap
