@@ -37,6 +37,6 @@ pub view Petal(curves: Str, tips: Str, pen: F64, places: Places, pose: Pose, ...
 
   <g transform="{strokes.posed(pose)} {strokes.between(places)}" stroke={ink.white} ...>
     <path class="lace" d={curves} stroke-width={@weight.round_to(2)} stroke-opacity="0.85"/>
-    <path d={tips} stroke-width={(3.6 * @weight).round_to(2)}/>
+    <path class="tips" d={tips} stroke-width={(3.6 * @weight).round_to(2)}/>
   </g>
 }

@@ -75,6 +75,18 @@ test "in every layer, each growing line ends where a ring of each strider is" {
   }
 }
 
+test "a line has a dot at each end, which glows only while it's drawing" {
+  tab = open_tab("/")
+  tab.click("Both")
+  wait(3s)
+  expect read(tab, "#pens", "d") == read(tab, "#wet-petal .tips", "d")
+  wait(2s)
+  expect read(tab, "#pens", "d") == ""
+
+  // Each end makes an equilateral triangle with the striders, who are 276 apart.
+  expect read(tab, "#wet-petal .tips", "d") == "M0 -239.02h0M0 239.02h0"
+}
+
 test "a petal stays just where it was drawn, during the glide and to the end" {
   tab = open_tab("/")
   tab.type("Progress", "410")
