@@ -34,8 +34,23 @@ pub fn Courtship.snap(self, voice: Voice, time: F64) -> Int {
 
 // The time by which the bar has ended, and its last ripple has died away.
 pub fn Courtship.calm_at(self) -> Size {
+  // No ring of either strider is left, then or later.
+  claim every now: Size {
+    if now >= result { not @has_rings(now) }
+  }
+
+  // The pair wait out the bar, and after that no longer than they have to. Silence isn't played.
+  claim result >= bar_length
+  claim if result > bar_length and not @is_silent() { @has_rings(result - 1) }
+
   last_beat = max(@call.beats.last() else 0, @answer.beats.last() else 0)
   max(bar_length, last_beat + @places.gap())
+}
+
+// Whether any ring is spreading at the time `now` of an exchange.
+pub spec fn Courtship.has_rings(self, now: Size) -> Bool {
+  (any beat in @call.beats { ripples.radius(beat, @places.gap(), now) is not none })
+    or (any beat in @answer.beats { ripples.radius(beat, @places.gap(), now) is not none })
 }
 
 // The lines that an exchange has left by the time `now`.

@@ -24,6 +24,9 @@ pub data Line { call: Beat, answer: Beat, crossings: List<Crossing> }
 
 // Returns none if the beat hasn't been tapped yet, or its ripple has died away.
 pub fn radius(beat: Beat, gap: Gap, now: Size) -> Int? {
+  claim (result is not none) == (beat <= now < beat + gap)
+  claim if result is some(age) { beat + age == now }
+
   if 0 <= now - beat < gap { now - beat } else { none }
 }
 

@@ -1,0 +1,8 @@
+import ./helpers { courtship_of }
+
+// A ripple lasts four seconds here, and either strider may have the last one.
+expect courtship_of([0, 1000, 4500], [300]).calm_at() == 8500
+expect courtship_of([300], [0, 1000, 4500]).calm_at() == 8500
+expect courtship_of([0, 5000], []).calm_at() == 9000
+expect courtship_of([0], [900]).calm_at() == 5000
+expect courtship_of([], []).calm_at() == 5000
