@@ -28,6 +28,14 @@ pub fn Dance.exchanges(self) -> Int { @petals * @layers }
 pub fn Dance.pose(self, done: Int) -> Pose {
   require 0 <= done <= @exchanges()
 
+  // They begin at their starting places, and are well apart until the last exchange is over.
+  claim if done == 0 { result == Pose { scale: 1.0, degrees: 0.0 } }
+  claim if done == @exchanges() { result.scale == 0.0 } else { 0.2 <= result.scale <= 1.0 }
+
+  // A layer's petals share out one whole turn, and each finished layer adds half a petal's share.
+  claim (result.degrees * F64(@petals)).is_near(F64(360 * done + 180 * (done / @petals)), 1e-6)
+  claim 0.0 <= result.degrees <= 1800.0
+
   // A lap ends with an extra half step, so that the next layer's petals fall between this one's.
   half_steps = 2 * done + done / @petals
   Pose {
@@ -47,4 +55,11 @@ pub proof fn approaches(dance: Dance, done: Int) {
   claim dance.apart(done + 1) < dance.apart(done)
   claim dance.apart(done) > 0
   claim dance.apart(dance.exchanges()) == 0
+}
+
+// Each petal is smaller than all the earlier ones, so no two are ever drawn in the same place.
+pub proof fn petals_shrink(dance: Dance, earlier: Int, later: Int) {
+  require 0 <= earlier < later <= dance.exchanges()
+
+  claim dance.pose(later).scale <= dance.pose(earlier).scale - 0.001
 }
