@@ -34,11 +34,16 @@ fn is_afloat(place: Place) -> Bool {
   place.x * place.x + place.y * place.y <= farthest_start * farthest_start
 }
 
-fn are_apart(a: Place, b: Place) -> Bool {
-  (a.x - b.x) * (a.x - b.x) + (a.y - b.y) * (a.y - b.y) >= closest_start * closest_start
+fn are_apart(a: Place, b: Place) -> Bool { squared_distance(a, b) >= closest_start * closest_start }
+
+fn squared_distance(a: Place, b: Place) -> Int {
+  (a.x - b.x) * (a.x - b.x) + (a.y - b.y) * (a.y - b.y)
 }
 
 pub fn Places.checked(call: Place, answer: Place) -> Places? {
+  claim (result is not none) == (is_afloat(call) and is_afloat(answer) and are_apart(call, answer))
+  claim if result is some(places) { places.call == call and places.answer == answer }
+
   if not (is_afloat(call) and is_afloat(answer) and are_apart(call, answer)) { return none }
   Places { call, answer }
 }
@@ -72,16 +77,43 @@ pub fn Places.move(edit self, voice: Voice, target: Vec2<F64>) {
 }
 
 pub fn Places.middle(self) -> Vec2<F64> { @start(:call).mix(@start(:answer), 0.5) }
-pub fn Places.distance(self) -> F64 { (@start(:answer) - @start(:call)).length() }
+
+pub fn Places.distance(self) -> F64 {
+  spec across = @answer.x - @call.x
+  spec down = @answer.y - @call.y
+  claim (result * result).is_near(F64(across * across + down * down), 1e-6)
+  claim 99.99 <= result <= 700.01
+
+  root(squared_distance(@call, @answer))
+}
+
+// The striders are between 100 and 700 apart.
+fn root(squared: Int) -> F64 {
+  proved require 10_000 <= squared <= 490_000
+  claim (result * result).is_near(F64(squared), 1e-6)
+  claim 99.99 <= result <= 700.01
+
+  F64(squared).sqrt()
+}
 
 // The direction in which one strider sees the other, in degrees clockwise from the x axis.
 pub fn Places.heading(self, voice: Voice) -> F64 {
+  // A strider that walks this way comes to its partner. Proofs can't follow a sine or a cosine.
+  spec way = vec2(result.to_radians().cos(), result.to_radians().sin())
+  tested claim (@start(voice) + way * @distance() - @start(voice.partner())).length() < 1e-6
+
   toward = @start(voice.partner()) - @start(voice)
   toward.y.atan2(toward.x).to_degrees()
 }
 
 // The milliseconds that a ripple takes to get from one strider to the other.
 pub fn Places.gap(self) -> Gap {
+  claim never panics
+  claim 1666 <= result <= 11_667
+
+  // However far apart the striders are, a ripple spreads 60 units a second.
+  claim (F64(result) * 60.0 / 1000.0).is_near(@distance(), 0.031)
+
   Gap((@distance() / ripple_speed).round().to_int() else panic("a distance is finite"))
 }
 

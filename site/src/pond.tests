@@ -5,6 +5,21 @@ fn pair() -> Places {
 expect pair().distance() == 300.0 and pair().gap() == 5000
 expect pair().heading(:call).is_near(53.13, 0.01) and pair().heading(:answer).is_near(-126.87, 0.01)
 
+test "the caller faces the answerer, whichever side it starts on" {
+  (x, y, degrees) = each(
+    (100, 0, 0.0),
+    (100, 100, 45.0),
+    (0, 100, 90.0),
+    (-100, 100, 135.0),
+    (-100, 0, 180.0),
+    (-100, -100, -135.0),
+    (0, -100, -90.0),
+    (100, -100, -45.0),
+  )
+  places = Places.checked(Place { x: -x, y: -y }, Place { x, y }) else panic("not places")
+  expect places.heading(:call).is_near(degrees, 1e-9)
+}
+
 test "a strider goes where it's put, but stops at the bank and short of its partner" {
   var places = pair()
   places.move(:call, vec2(-10.2, 30.7))
