@@ -55,6 +55,7 @@ pub spec fn Courtship.has_rings(self, now: Size) -> Bool {
 
 // The lines that an exchange has left by the time `now`.
 pub fn Courtship.lines(self, now: Size) -> List<Line> {
+  claim @has_drawn(result, now)
   claim if @call.is_silent() or @answer.is_silent() { result.is_empty() }
 
   ripples.lines(@call, @answer, @places.gap(), now)
@@ -62,4 +63,30 @@ pub fn Courtship.lines(self, now: Size) -> List<Line> {
 
 // All the lines of one exchange. The pair tap faster in proportion as they come closer, so every
 // exchange draws this same figure at its own size.
-pub fn Courtship.petal(self) -> List<Line> { @lines(@calm_at()) }
+pub fn Courtship.petal(self) -> List<Line> {
+  // Nothing is left to draw, however long the pair might wait.
+  claim every now: Size {
+    if now >= @calm_at() { @has_drawn(result, now) }
+  }
+
+  @lines(@calm_at())
+}
+
+// There's one true line for each call and answer whose ripples have met by `now`, and no other.
+pub spec fn Courtship.has_drawn(self, drawn: [Line], now: Size) -> Bool {
+  gap = @places.gap()
+  are_true = every line in drawn {
+    @call.beats.has(line.call)
+      and @answer.beats.has(line.answer)
+      and ripples.is_true(line, gap, now)
+  }
+
+  are_all_there = every called in @call.beats {
+    every answered in @answer.beats {
+      ripples.have_met(called, answered, gap, now)
+        == any line in drawn { line.call == called and line.answer == answered }
+    }
+  }
+
+  are_true and are_all_there and ripples.are_in_order(drawn)
+}

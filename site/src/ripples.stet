@@ -34,6 +34,7 @@ pub fn radius(beat: Beat, gap: Gap, now: Size) -> Int? {
 pub fn lines(call: Rhythm, answer: Rhythm, gap: Gap, now: Size) -> List<Line> {
   // Every line comes from a beat of each strider, and lies where their ripples met.
   claim every line in result { call.beats.has(line.call) and answer.beats.has(line.answer) }
+  claim every line in result { have_met(line.call, line.answer, gap, now) }
   claim every line in result { is_true(line, gap, now) }
 
   // Every pair of ripples that have met has left a line.
@@ -45,11 +46,24 @@ pub fn lines(call: Rhythm, answer: Rhythm, gap: Gap, now: Size) -> List<Line> {
     }
   }
 
+  // No pair has left two, so counting the lines counts the meetings.
+  claim are_in_order(result)
+
   claim if call.beats.is_empty() or answer.beats.is_empty() { result.is_empty() }
 
   var found = List<Line>()
-  for called in call.beats {
-    for answered in answer.beats {
+  for call_index, called in call.beats {
+    invariant every line in found { call.beats[..call_index].has(line.call) }
+    invariant are_in_order(found)
+
+    for answer_index, answered in answer.beats {
+      invariant every line in found {
+        call.beats[..call_index].has(line.call)
+          or (line.call == called and answer.beats[..answer_index].has(line.answer))
+      }
+
+      invariant are_in_order(found)
+
       if follow(called, answered, gap, now) is some(line) { found.push(line) }
     }
   }
@@ -58,7 +72,13 @@ pub fn lines(call: Rhythm, answer: Rhythm, gap: Gap, now: Size) -> List<Line> {
 }
 
 // Whether the two ripples are still crossing, and so still drawing.
-pub fn Line.is_growing(self, gap: Gap, now: Size) -> Bool { now < min(@call, @answer) + gap }
+pub fn Line.is_growing(self, gap: Gap, now: Size) -> Bool {
+  claim if now >= max(@call, @answer) {
+    result == (radius(@call, gap, now) is not none and radius(@answer, gap, now) is not none)
+  }
+
+  now < min(@call, @answer) + gap
+}
 
 // The two radii add up to the gap when the ripples first touch. That sum is called the spread.
 fn follow(call: Beat, answer: Beat, gap: Gap, now: Size) -> Line? {
@@ -103,12 +123,23 @@ fn cross(call: Beat, answer: Beat, gap: Gap, spread: Int) -> Crossing {
 }
 
 // Two ripples meet once their radii add up to more than the gap, unless one has died by then.
-spec fn have_met(call: Int, answer: Int, gap: Int, now: Int) -> Bool {
+pub spec fn have_met(call: Int, answer: Int, gap: Int, now: Int) -> Bool {
   (answer - call).abs() < gap and (now - call) + (now - answer) > gap
 }
 
+// Lines are in the order of their calls, and then of their answers, with no repeats.
+pub spec fn are_in_order(drawn: [Line]) -> Bool {
+  every later in 0..drawn.size {
+    every earlier in 0..later { comes_before(drawn[earlier], drawn[later]) }
+  }
+}
+
+spec fn comes_before(a: Line, b: Line) -> Bool {
+  a.call < b.call or (a.call == b.call and a.answer < b.answer)
+}
+
 // The line runs from the first touch to the latest, through points where its ripples met.
-spec fn is_true(line: Line, gap: Gap, now: Size) -> Bool {
+pub spec fn is_true(line: Line, gap: Gap, now: Size) -> Bool {
   latest = min(now, min(line.call, line.answer) + gap)
   line.crossings.size > 1
     and line.crossings[0].doubled_time == line.call + line.answer + gap
