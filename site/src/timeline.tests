@@ -12,6 +12,12 @@ test "the pair keep still until the water is calm, then glide, and at last touch
   expect timeline.at(108_000).done == 12 and timeline.at(108_000).pose.scale == 0.0
 }
 
+test "a call that ends after the answer keeps them still until its last ring has died" {
+  timeline = Timeline(courtship_of([0, 4000], [500]))
+  expect timeline.at(8000) == Instant { done: 0, now: 8000, pose: start }
+  expect timeline.at(8001).pose.degrees > 0.0 and timeline.at(12_000).done == 1
+}
+
 test "the pair never move if the answer is missing, or too late to meet the call" (clock: Size) {
   for courtship in [courtship_of([0, 500], []), courtship_of([0, 500], [4500])] {
     instant = Timeline(courtship).at(clock)
