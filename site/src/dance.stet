@@ -16,6 +16,11 @@ pub fn Pose.carry(self, start: Vec2<F64>) -> Vec2<F64> {
 }
 
 pub fn Pose.toward(self, next: Pose, share: F64) -> Pose {
+  // A glide inward doesn't overshoot either end, by more than a float's rounding.
+  claim if 0.0 <= next.scale <= @scale <= 1.0 and 0.0 <= share <= 1.0 {
+    next.scale - 1e-12 <= result.scale <= @scale + 1e-12
+  }
+
   Pose {
     scale: @scale + (next.scale - @scale) * share,
     degrees: @degrees + (next.degrees - @degrees) * share,

@@ -4,6 +4,8 @@ import ./courtship { Courtship }
 import ./dance { Dance, Pose }
 import ./rhythm { bar_length }
 
+part proofs/timeline
+
 // At full pace, an exchange is on screen for this many milliseconds.
 const fastest_exchange = 500.0
 
@@ -119,4 +121,19 @@ pub proof fn plays_every_moment(timeline: Timeline, clock: Size) {
         and before.done <= after.done <= before.done + 1
         and (after.now else 0) == 0
     }
+}
+
+// The pair never back away from each other, by more than a float's rounding.
+pub proof fn never_back_away(timeline: Timeline, earlier: Size, later: Size) {
+  require earlier <= later
+
+  claim timeline.at(later).pose.scale <= timeline.at(earlier).pose.scale + 1e-9
+
+  if later < timeline.end() {
+    if timeline.at(earlier).done == timeline.at(later).done {
+      closer_in_one_exchange(timeline, earlier, later)
+    } else {
+      closer_across_exchanges(timeline, earlier, later)
+    }
+  }
 }
