@@ -1,61 +1,8 @@
-// These read the drawing back from the page's own attributes, and measure it.
-import test_tabs { BrowserTab, css, open_tab, wait }
-import vectors { Vec2, vec2 }
+// These measure the drawing's parts against each other.
+import test_tabs { open_tab, wait }
+import ./drawn { feet_of, lines_of, radii_of, read }
 
 with test_tabs
-
-fn number(text: Str) -> F64 { text.to_float() else panic("{text} isn't a number") }
-
-fn read(tab: BrowserTab, selector: Str, name: Str) -> Text {
-  tab.attribute(css(selector), name) else panic("{selector} has no {name}")
-}
-
-// Applies an element's transform to a point, as a browser would.
-fn placed(transform: Str, local: Vec2<F64>) -> Vec2<F64> {
-  var point = local
-  for step in reverse transform.split(')').list() {
-    (name, some(rest)) = step.trim().cut('(') else continue
-    values = rest.split(' ').list().map(word => number(word))
-    point = match name {
-      "translate" => point + vec2(values[0], values[1])
-      "scale" => point * values[0]
-      "rotate" => point.rotate(vec2(values[0].to_radians().cos(), values[0].to_radians().sin()))
-      else => panic("can't apply {name}")
-    }
-  }
-
-  point
-}
-
-// Each of a petal's lines, as points on the pond.
-fn lines_of(tab: BrowserTab, petal: Str) -> List<List<Vec2<F64>>> {
-  transform = read(tab, petal, "transform")
-  path = read(tab, "{petal} .lace", "d")
-  path.split('M').list()[1..].map(line => line.split('L').list().map(pair => {
-    (x, y) = pair.cut(' ')
-    placed(transform, vec2(number(x), number(y else "")))
-  }))
-}
-
-fn feet_of(tab: BrowserTab, voice: Str) -> Vec2<F64> {
-  placed(read(tab, "#strider-{voice}", "transform"), vec2(0.0, 0.0))
-}
-
-// The radii of a strider's rings, each of which has to be centered on its feet.
-fn radii_of(tab: BrowserTab, voice: Str) -> List<F64> {
-  transform = read(tab, "#rings", "transform")
-  var radii = List<F64>()
-  for index in 0..8 {
-    ring = "#ring-{voice}-{index}"
-    if tab.count(css(ring)) == 0 { continue }
-    center = vec2(number(read(tab, ring, "cx")), number(read(tab, ring, "cy")))
-    edge = center + vec2(number(read(tab, ring, "r")), 0.0)
-    expect (placed(transform, center) - feet_of(tab, voice)).length() < 0.02
-    radii.push((placed(transform, edge) - placed(transform, center)).length())
-  }
-
-  radii
-}
 
 test "in every layer, each growing line ends where a ring of each strider is" {
   tab = open_tab("/")
