@@ -4,16 +4,11 @@
 Page tests can't do this. They don't read the screen's pixels, or apply the site's content policy.
 """
 import base64
-import functools
-import http.server
-import os
-import pathlib
 import sys
-import tempfile
-import threading
 
 sys.dont_write_bytecode = True
-from support.chromium import Chromium, find_chromium, wait_until
+from support.chromium import wait_until
+from support.site import SCRUB, open_link, photograph_sheet, run_in_chromium
 
 # This is the largest ornament that the page can draw: 64 lines in each of 72 petals.
 LARGEST = "0.110.350.720.1230.1800.2510.3300_400.930.1540.2110.2870.3420.4090.4500_-138.-238.138.-238_18.4_For%20Zo%C3%AB"
@@ -36,33 +31,8 @@ COUNT_DIFFERENCES = """async (...sources) => {
 CLICK = """label => [...document.querySelectorAll("button")]
   .find(button => button.textContent == label).click()"""
 
-SCRUB = """value => {
-  const slider = document.querySelector("[aria-label=Progress]");
-  slider.value = value;
-  slider.dispatchEvent(new Event("input", { bubbles: true }));
-}"""
-
 # A few edges may be smoothed a little differently on the screen.
 MOST_DIFFERENCES = 100
-
-
-class QuietHandler(http.server.SimpleHTTPRequestHandler):
-    def log_message(self, *_):
-        pass
-
-
-def serve(folder):
-    handler = functools.partial(QuietHandler, directory=folder)
-    server = http.server.ThreadingHTTPServer(("127.0.0.1", 0), handler)
-    threading.Thread(target=server.serve_forever, daemon=True).start()
-    return f"http://127.0.0.1:{server.server_port}/"
-
-
-def photograph_sheet(browser):
-    box = browser.call("() => document.querySelector('#sheet').getBoundingClientRect().toJSON()")
-    clip = {key: box[key] for key in ("x", "y", "width", "height")}
-    shot = browser.send("Page.captureScreenshot", clip={**clip, "scale": 1})
-    return "data:image/png;base64," + shot["data"]
 
 
 def save(browser, button, file, media_type):
@@ -73,12 +43,7 @@ def save(browser, button, file, media_type):
 
 def compare(browser, folder):
     browser.send("Browser.setDownloadBehavior", behavior="allow", downloadPath=str(folder))
-    browser.send(
-        "Emulation.setDeviceMetricsOverride",
-        width=1800, height=1232, deviceScaleFactor=3, mobile=False,
-    )
-    browser.send("Page.navigate", url=serve(os.environ["SITE"]) + "#" + LARGEST)
-    wait_until(lambda: browser.call("() => document.body?.textContent.includes('of 72')"))
+    open_link(browser, LARGEST, showing="of 72")
     browser.call(SCRUB, 963)
 
     files = {
@@ -99,9 +64,4 @@ def compare(browser, folder):
     assert browser.call(COUNT_DIFFERENCES, screen, moment_later) > MOST_DIFFERENCES
 
 
-if not find_chromium():
-    pathlib.Path(os.environ["SKIP_FILE"]).write_text("There's no Chromium here.")
-else:
-    with tempfile.TemporaryDirectory(ignore_cleanup_errors=True) as scratch:
-        with Chromium(scratch) as chromium:
-            compare(chromium, pathlib.Path(scratch))
+run_in_chromium(compare)

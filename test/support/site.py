@@ -1,0 +1,56 @@
+"""Serves the built site, and opens its sheet in Chromium."""
+import functools
+import http.server
+import os
+import pathlib
+import tempfile
+import threading
+
+from .chromium import Chromium, find_chromium, wait_until
+
+SCRUB = """value => {
+  const slider = document.querySelector("[aria-label=Progress]");
+  slider.value = value;
+  slider.dispatchEvent(new Event("input", { bubbles: true }));
+}"""
+
+
+class QuietHandler(http.server.SimpleHTTPRequestHandler):
+    def log_message(self, *_):
+        pass
+
+
+@functools.cache
+def serve(folder):
+    handler = functools.partial(QuietHandler, directory=folder)
+    server = http.server.ThreadingHTTPServer(("127.0.0.1", 0), handler)
+    threading.Thread(target=server.serve_forever, daemon=True).start()
+    return f"http://127.0.0.1:{server.server_port}/"
+
+
+def open_link(browser, link, showing, pixels_to_a_unit=3):
+    """Opens a courtship afresh, and waits until the page has the text `showing`."""
+    browser.send(
+        "Emulation.setDeviceMetricsOverride",
+        width=1800, height=1232, deviceScaleFactor=pixels_to_a_unit, mobile=False,
+    )
+    browser.send("Page.navigate", url="about:blank")
+    browser.send("Page.navigate", url=serve(os.environ["SITE"]) + "#" + link)
+    wait_until(lambda: browser.call("text => document.body?.textContent.includes(text)", showing))
+
+
+def photograph_sheet(browser):
+    box = browser.call("() => document.querySelector('#sheet').getBoundingClientRect().toJSON()")
+    clip = {key: box[key] for key in ("x", "y", "width", "height")}
+    shot = browser.send("Page.captureScreenshot", clip={**clip, "scale": 1})
+    return "data:image/png;base64," + shot["data"]
+
+
+def run_in_chromium(check):
+    """Calls `check` with a browser and a scratch folder."""
+    if not find_chromium():
+        pathlib.Path(os.environ["SKIP_FILE"]).write_text("There's no Chromium here.")
+        return
+    with tempfile.TemporaryDirectory(ignore_cleanup_errors=True) as scratch:
+        with Chromium(scratch) as chromium:
+            check(chromium, pathlib.Path(scratch))
