@@ -27,6 +27,10 @@ pub fn Courtship.waits_for(self, voice: Voice) -> Bool {
 
 // The partner's beat if there's one at about this time, or else the nearest hundredth of a second.
 pub fn Courtship.snap(self, voice: Voice, time: F64) -> Int {
+  claim every beat in @rhythm(voice.partner()).beats {
+    if time.is_near(F64(beat), 35.0) { result == beat }
+  }
+
   together =
     @rhythm(voice.partner()).beats.first_where(beat => time.is_near(F64(beat), same_instant))
   together else ((time / 10.0).round() * 10.0).to_int_clamped()

@@ -12,3 +12,10 @@ test "two full rhythms leave 64 lines, and a beat that's too late for some leave
   expect courtship_of(call, call).petal().size == 64
   expect courtship_of(call, [4500]).petal().map(line => line.call) == [600, 700]
 }
+
+test "a time snaps to the partner's beat from 35 ms away, and no farther" {
+  courtship = courtship_of([0, 1003], [2003])
+  expect [967.0, 968.0, 1038.0, 1039.0].map(time => courtship.snap(:answer, time))
+    == [970, 1003, 1003, 1040]
+  expect courtship.snap(:answer, 2004.0) == 2000 and courtship.snap(:call, 2004.0) == 2003
+}

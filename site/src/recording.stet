@@ -16,6 +16,11 @@ pub type Recording { bar_began: F64, last_tap: F64 }
 // Starts a new bar with this tap. If the partner is still waiting for a reply, its rhythm is kept.
 pub fn Recording.begin(edit courtship: Courtship, voice: Voice, time: F64) -> Recording {
   claim courtship.places == old courtship.places and courtship.dance == old courtship.dance
+  claim if (old courtship).waits_for(voice) {
+    courtship.rhythm(voice.partner()) == (old courtship).rhythm(voice.partner())
+  } else {
+    courtship.rhythm(voice.partner()).is_silent()
+  }
 
   var first_beat = 0
   if courtship.waits_for(voice) {
@@ -42,6 +47,21 @@ pub fn Recording.takes(self, courtship: Courtship, voice: Voice, time: F64) -> B
 
 // Returns false if the bar has ended, or has no room for the beat.
 pub fn Recording.tap(edit self, edit courtship: Courtship, voice: Voice, time: F64) -> Bool {
+  // A tap adds one beat to its own strider's rhythm, or none, and changes nothing else.
+  spec before = (old courtship).rhythm(voice).beats
+  claim if not result { identical(courtship, old courtship) }
+  claim if result { courtship.rhythm(voice).beats.size == before.size + 1 }
+  claim every beat in before { courtship.rhythm(voice).beats.has(beat) }
+  claim courtship.rhythm(voice.partner()) == (old courtship).rhythm(voice.partner())
+  claim courtship.places == old courtship.places and courtship.dance == old courtship.dance
+
+  // A tap that's kept, and is within 35 ms of a beat of the partner's, falls on that very beat.
+  claim every beat in courtship.rhythm(voice.partner()).beats {
+    if result and @elapsed(time).is_near(F64(beat), 35.0) {
+      courtship.rhythm(voice).beats.has(beat)
+    }
+  }
+
   @last_tap = time
   beat = Beat.of(courtship.snap(voice, @elapsed(time))) else return false
   courtship.rhythm(voice).add(beat) is not none
