@@ -14,6 +14,15 @@ test "a friend who opens a copied link sees the same courtship from its start" {
   expect friend.texts(css("#title")) == ["100% for Zoë_#1"] and friend.is_visible("0 of 24")
 }
 
+test "a title outlasts a reload, whatever an address would make of its characters" {
+  title = each("50%25 %", "a+b & c?d=/e", "_#_", " spaced  out ", "\"<`>\\", "🪷 水黽")
+  tab = open_tab("/")
+  tab.type("Title", title)
+  wait(500ms)
+  tab.reload()
+  expect tab.value("Title") == title
+}
+
 test "a tapped courtship outlasts a reload" {
   tab = open_tab("/")
   wait(1s)

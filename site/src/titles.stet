@@ -5,6 +5,12 @@ pub const longest = 30
 
 // A saved SVG couldn't be opened if it held a control character.
 pub fn tidy(typed: Str) -> Text {
+  claim every letter in result.chars {
+    letter >= ' ' and letter != '\u{fffe}' and letter != '\u{ffff}'
+  }
+
+  claim result.char_count() <= 30
+
   var title = ""
   for letter in typed.trim().chars {
     is_printable = letter >= ' ' and letter is not '\u{fffe}' | '\u{ffff}'
