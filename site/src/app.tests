@@ -12,6 +12,20 @@ test "the title block carries both rhythms, and the sheet gives the starting dis
   expect tab.texts(css("#dimension")) == ["55 mm"]
 }
 
+test "two full rhythms are written inside the sheet, clear of the other lettering" {
+  beats = "0.700.1400.2100.2800.3500.4200.5000"
+  tab = open_tab("/#{beats}_{beats}_-138.-238.138.-238_12.3_{"W".repeat(30)}")
+  tab.click("Finish")
+  paper = tab.bounding_box(css("#sheet"))
+  lettering = tab.bounding_boxes(css("#title-block text"))
+  for voice in ["call", "answer"] {
+    times = tab.bounding_box(css("#staff-{voice} .times"))
+    expect paper.x < times.x and times.x + times.width < paper.x + paper.width
+    expect paper.y < times.y and times.y + times.height < paper.y + paper.height
+    expect lettering.count(box => box.overlaps(times)) == 1
+  }
+}
+
 test "the whole sheet and the pads are on the first screen, on a phone and on a laptop" {
   (width, height) = each((360, 740), (1024, 700), (1440, 900))
   tab = open_tab("/")

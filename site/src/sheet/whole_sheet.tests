@@ -2,7 +2,7 @@
 import random
 import test_tabs { BrowserTab, css, open_tab }
 import vectors { Vec2, vec2 }
-import ./drawn { dots_in, feet_of, lines_of, placed, radii_of, read }
+import ./drawn { dots_in, feet_of, lines_of, number, placed, radii_of, read }
 import ./model { Feet, Meeting, Model, Rings }
 
 with test_tabs
@@ -83,6 +83,18 @@ test "the pond stays blank if either strider is silent, or the reply is a moment
   expect_moments(blank, [0, 300, 600, 999, 1000])
 }
 
+test "the whole sheet follows a nudged beat, a moved strider and a new dance" {
+  tab = open_tab("/")
+  tab.press_in("Call beat 2", "shift+right")
+  nudged = Model { ..opening_study, calls: [0, 400, 600, 900, 1200] }
+  expect_sheet(tab, nudged, 1000)
+  tab.press_in("Starting place of the call", "shift+down")
+  moved = Model { ..nudged, caller: (-138, -213) }
+  expect_sheet(tab, moved, 1000)
+  tab.type("Petals", "7")
+  expect_sheet(tab, Model { ..moved, petals: 7 }, 1000)
+}
+
 test "any courtship is drawn as the model has it, at any moment" (seed: u64) {
   set_time_limit(5m)
 
@@ -135,51 +147,68 @@ fn expect_moments(expected: Model, slider_stops: [Int]) {
 
 fn expect_sheet(tab: BrowserTab, expected: Model, progress: Int) {
   (done, now) = expected.moment(progress)
-  (feet, wet) = (expected.feet(done, now: now), expected.meetings(now: now))
-  expect tab.count(css("#sheet .lace")) == done + min(wet.size, 1)
-  for exchange in 0..done {
-    expect_petal(
-      tab,
-      "#sheet .petal-{exchange}",
-      expected,
-      expected.meetings(),
-      expected.feet(exchange),
-    )
-  }
+  expect_lace(tab, expected, done, now)
+  expect_title_block(tab, expected, done)
 
-  if not wet.is_empty() {
-    expect_petal(tab, "#wet-petal", expected, wet, expected.feet(done))
-    growing = wet.filter(meeting => max(meeting.call_age, meeting.answer_age) < expected.lifetime())
-    pens = dots_in(read(tab, "#pens", "d"), read(tab, "#pens", "transform"))
-    expect_dots(pens, growing.map(meeting => expected.rings(meeting, feet)))
-  }
-
-  expect (feet_of(tab, "call") - feet.call).length() < tolerance
-  expect (feet_of(tab, "answer") - feet.answer).length() < tolerance
+  feet = expected.feet(done, now: now)
+  expect_strider(tab, "call", feet.call, facing: feet.answer)
+  expect_strider(tab, "answer", feet.answer, facing: feet.call)
   if progress == 1000 {
     expect tab.count(css(".ring")) == 0
     return
   }
 
-  for (voice, beats, partner) in [
-    ("call", expected.calls, feet.answer),
-    ("answer", expected.answers, feet.call),
-  ] {
+  for (voice, beats) in [("call", expected.calls), ("answer", expected.answers)] {
     (radii, ages) = (radii_of(tab, voice), expected.ring_ages(beats, now))
     expect radii.size == ages.size
     for index, age in ages {
       expect radii[index].is_near(expected.radius(age, feet), tolerance)
     }
-
-    straight_ahead = vec2((feet.answer - feet.call).length(), 0.0)
-    expect (placed(read(tab, "#strider-{voice}", "transform"), straight_ahead) - partner).length()
-      < tolerance
   }
+}
+
+fn expect_strider(tab: BrowserTab, voice: Str, feet: Vec2<F64>, facing: Vec2<F64>) {
+  ahead = placed(read(tab, "#strider-{voice}", "transform"), vec2((facing - feet).length(), 0.0))
+  expect (feet_of(tab, voice) - feet).length() < tolerance and (ahead - facing).length() < tolerance
+}
+
+fn expect_title_block(tab: BrowserTab, expected: Model, done: Int) {
+  meetings = done * expected.meetings().size
+  expect tab.texts(css(".figure"))
+    == ["{done} of {expected.petals * expected.layers}", meetings.with_commas()]
+  for (voice, beats) in [("call", expected.calls), ("answer", expected.answers)] {
+    times = beats.map(beat => (F64(beat) / 1000.0).to_fixed(2)).join(", ")
+    expect tab.texts(css("#staff-{voice} .times"))
+      == [if beats.is_empty() { "silent" } else { "{times} s" }]
+    expect tab.count(css("#staff-{voice} circle")) == beats.size
+
+    // The ruler has 78 units to a second.
+    for index, beat in beats {
+      pin = read(tab, "#staff-{voice} circle:nth-of-type({index + 1})", "cx")
+      expect number(pin).is_near(F64(beat) * 0.078, tolerance)
+    }
+  }
+}
+
+fn expect_lace(tab: BrowserTab, expected: Model, done: Int, now: Int) {
+  (dry, wet) = (expected.meetings(), expected.meetings(now: now))
+  expect tab.count(css("#sheet .lace")) == done + min(wet.size, 1)
+  for exchange in 0..done {
+    expect_petal(tab, "#sheet .petal-{exchange}", expected, dry, expected.feet(exchange))
+  }
+
+  if wet.is_empty() { return }
+  feet = expected.feet(done)
+  expect_petal(tab, "#wet-petal", expected, wet, feet)
+  growing = wet.filter(meeting => max(meeting.call_age, meeting.answer_age) < expected.lifetime())
+  pens = dots_in(read(tab, "#pens", "d"), read(tab, "#pens", "transform"))
+  expect_dots(pens, growing.map(meeting => expected.rings(meeting, feet)))
 }
 
 fn expect_petal(tab: BrowserTab, petal: Str, expected: Model, meetings: [Meeting], feet: Feet) {
   pairs = meetings.map(meeting => expected.rings(meeting, feet))
   lines = lines_of(tab, petal)
+  expect read(tab, petal, "stroke") == "#ffffff"
   for line in lines { expect pairs.any(rings => rings.left_trail(line, tolerance)) }
   for rings in pairs { expect lines.any(line => rings.left_trail(line, tolerance)) }
   expect_dots(dots_in(read(tab, "{petal} .tips", "d"), read(tab, petal, "transform")), pairs)
