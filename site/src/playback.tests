@@ -42,3 +42,20 @@ test "someone who prefers less motion gets a still sheet" {
   tab.click("In step")
   expect tab.is_visible("24 of 24")
 }
+
+test "with less motion, a change stays still, a recording ends finished, and Play still plays" {
+  tab = open_tab("/")
+  tab.set_reduced_motion(true)
+  tab.set_frame_rate(4)
+  tab.press_in("Call beat 2", "right")
+  wait(2s)
+  expect tab.is_visible("36 of 36")
+  tab.click("Both")
+  wait(1s)
+  expect tab.count(css(".ring")) == 2
+  wait(6s)
+  expect tab.is_visible("36 of 36")
+  tab.click("Replay")
+  wait(1s)
+  expect tab.is_visible("0 of 36") and tab.count(css(".ring")) == 2
+}

@@ -1,4 +1,4 @@
-import test_tabs { css, open_tab, role, wait }
+import test_tabs { BrowserTab, css, open_tab, role, wait }
 import ./helpers { rhythms_on }
 
 with test_tabs
@@ -33,4 +33,40 @@ test "a new dance is shown whole, and then unfolds from its start" {
   expect tab.is_visible("0 of 14")
   tab.click("Undo")
   expect tab.is_visible("21 of 21") and tab.value("Layers") == "3"
+}
+
+fn link_on(tab: BrowserTab) -> Text {
+  wait(400ms)
+  tab.address()
+}
+
+test "Undo takes back each kind of change in turn, and Redo makes it again" {
+  tab = open_tab("/#0.300_900_-138.-238.138.-238_5.1_Jo")
+  var links: List<Text> = [link_on(tab)]
+  for (control, key) in [
+    ("Call beat 2", "right"),
+    ("Whole call", "right"),
+    ("Call beat 1", "delete"),
+    ("Starting place of the answer", "down"),
+    ("Circling", "enter"),
+    ("Clear", "enter"),
+  ] {
+    tab.press_in(control, key)
+    changed = link_on(tab)
+    expect not links.has(changed)
+    links.push(changed)
+  }
+
+  for earlier in reverse links[..links.size - 1] {
+    tab.click("Undo")
+    expect link_on(tab) == earlier
+  }
+
+  // Opening the link was a change too.
+  tab.click("Undo")
+  expect tab.texts(css("[aria-pressed=true]")) == ["Shy reply"] and tab.is_disabled("Undo")
+  for later in links {
+    tab.click("Redo")
+    expect link_on(tab) == later
+  }
 }
