@@ -38,3 +38,10 @@ test "a title goes on the saved sheet, and typing it doesn't tap the pads" {
   tab.click("Save SVG")
   expect tab.downloads()[0].text().contains("for jo &amp; &lt;b&gt;")
 }
+
+test "a control character in a link's title never reaches the saved SVG" {
+  tab = open_tab("/#0_0_-138.-238.138.-238_5.1_For%01%20Jo")
+  tab.click("Save SVG")
+  saved = tab.downloads()[0].text()
+  expect saved.contains("For Jo") and not saved.contains("\u{1}")
+}
