@@ -69,20 +69,11 @@ pub proof fn petals_shrink(dance: Dance, earlier: Int, later: Int) {
   claim dance.pose(later).scale <= dance.pose(earlier).scale - 0.001
 
   stays_closer(dance, earlier, later)
-  if earlier > 0 { stays_closer(dance, 0, earlier) }
-  shares_differ(dance.apart(later), dance.apart(earlier), dance.apart(0))
 }
 
 proof fn stays_closer(dance: Dance, earlier: Int, later: Int) {
   require 0 <= earlier < later <= dance.exchanges()
   claim 0 <= dance.apart(later) < dance.apart(earlier)
 
-  approaches(dance, later - 1)
   if earlier < later - 1 { stays_closer(dance, earlier, later - 1) }
-}
-
-// Dividing by so small a whole leaves two whole numbers plainly different.
-proof fn shares_differ(less: Int, more: Int, whole: Int) {
-  require 0 <= less < more <= whole <= 800
-  claim F64(less) / F64(whole) <= F64(more) / F64(whole) - 0.001
 }

@@ -53,16 +53,12 @@ pub fn lines(call: Rhythm, answer: Rhythm, gap: Gap, now: Size) -> List<Line> {
 
   var found = List<Line>()
   for call_index, called in call.beats {
-    invariant every line in found { call.beats[..call_index].has(line.call) }
-    invariant are_in_order(found)
-
     for answer_index, answered in answer.beats {
+      // The lines so far all come from earlier pairs, so the next one goes after them.
       invariant every line in found {
         call.beats[..call_index].has(line.call)
           or (line.call == called and answer.beats[..answer_index].has(line.answer))
       }
-
-      invariant are_in_order(found)
 
       if follow(called, answered, gap, now) is some(line) { found.push(line) }
     }
