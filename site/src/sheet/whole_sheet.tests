@@ -96,7 +96,7 @@ test "the whole sheet follows a nudged beat, a moved strider and a new dance" {
 }
 
 test "any courtship is drawn as the model has it, at any moment" (seed: u64) {
-  set_time_limit(5m)
+  set_time_limit(120s)
 
   // Generated values lean small, and these should cover the whole pond and the whole bar.
   var dice = random.new(seed)
