@@ -52,6 +52,32 @@ test "Both taps together even when it's a reply that missed the bar" {
   expect rhythms_on(tab) == ["0.00, 0.80 s", "0.80 s"]
 }
 
+test "F and J together are a late reply too, whichever key the page hears first" {
+  (first, second) = each(("j", "f"), ("f", "j"))
+  tab = open_tab("/")
+  tab.click("Call")
+  wait(5500ms)
+  tab.press(first)
+  tab.press(second)
+  expect rhythms_on(tab) == ["0.00, 0.80 s", "0.80 s"]
+}
+
+test "two taps together share a beat even if the bar ends between them" {
+  tab = open_tab("/")
+  tab.press("f")
+  wait(4990ms)
+  tab.press("f")
+  wait(20ms)
+  tab.press("j")
+  expect rhythms_on(tab) == ["0.00, 4.99 s", "4.99 s"]
+}
+
+test "a late Both joins a beat of the call that's too near to leave room for another" {
+  tab = open_tab("/#0.3450__-138.-238.138.-238_12.3")
+  tab.click("Both")
+  expect rhythms_on(tab) == ["0.00, 3.45 s", "3.45 s"]
+}
+
 test "someone who taps on and on keeps their first eight beats" {
   tab = open_tab("/")
   tab.set_frame_rate(4)
