@@ -13,8 +13,27 @@ const latest_reply = 3500
 
 pub type Recording { bar_began: F64, last_tap: F64 }
 
+// A tap begins a new bar, adds a beat to the present one, or finds no room in it.
+pub type Outcome = began | added | dropped
+
+// Takes any tap, and returns the recording that's open afterward.
+pub fn hear(
+  open: Recording?,
+  edit courtship: Courtship,
+  voice: Voice,
+  time: F64,
+) -> (Recording, Outcome) {
+  if open is some(present) and present.takes(courtship, voice, time) {
+    var recording = copy present
+    is_kept = recording.tap(edit courtship, voice, time)
+    return (recording, if is_kept { :added } else { :dropped })
+  }
+
+  (Recording.begin(edit courtship, voice, time), :began)
+}
+
 // Starts a new bar with this tap. If the partner is still waiting for a reply, its rhythm is kept.
-pub fn Recording.begin(edit courtship: Courtship, voice: Voice, time: F64) -> Recording {
+fn Recording.begin(edit courtship: Courtship, voice: Voice, time: F64) -> Recording {
   claim courtship.places == old courtship.places and courtship.dance == old courtship.dance
   claim if (old courtship).waits_for(voice) {
     courtship.rhythm(voice.partner()) == (old courtship).rhythm(voice.partner())
@@ -41,12 +60,12 @@ pub fn Recording.is_closed(self, time: F64) -> Bool {
 }
 
 // Whether a tap belongs to this recording, or should begin another.
-pub fn Recording.takes(self, courtship: Courtship, voice: Voice, time: F64) -> Bool {
+fn Recording.takes(self, courtship: Courtship, voice: Voice, time: F64) -> Bool {
   if courtship.waits_for(voice) { @elapsed(time) <= F64(bar_length) } else { not @is_closed(time) }
 }
 
 // Returns false if the bar has ended, or has no room for the beat.
-pub fn Recording.tap(edit self, edit courtship: Courtship, voice: Voice, time: F64) -> Bool {
+fn Recording.tap(edit self, edit courtship: Courtship, voice: Voice, time: F64) -> Bool {
   // A tap adds one beat to its own strider's rhythm, or none, and changes nothing else.
   spec before = (old courtship).rhythm(voice).beats
   claim if not result { identical(courtship, old courtship) }

@@ -1,21 +1,20 @@
 // What a tap does to the page.
 import ./playback
 import ./pond { Voice }
-import ./recording { Recording }
+import ./recording
 import ./sound
 import ./studio
 
 pub fn tap(voice: Voice, time: F64) {
   var courtship = copy studio.courtship
-  if playback.recording is some(open) and open.takes(courtship, voice, time) {
-    var recording = copy open
-    is_kept = recording.tap(edit courtship, voice, time)
-    playback.keep_listening(recording)
-    if not is_kept { return }
-    studio.amend(courtship)
-  } else {
-    playback.start_listening(Recording.begin(edit courtship, voice, time), time)
+  (open, outcome) = recording.hear(playback.recording, edit courtship, voice, time)
+  if outcome == :began {
+    playback.start_listening(open, time)
     studio.step_to(courtship)
+  } else {
+    playback.keep_listening(open)
+    if outcome == :dropped { return }
+    studio.amend(courtship)
   }
 
   sound.wake()
