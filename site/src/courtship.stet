@@ -5,7 +5,7 @@ import ./rhythm { Rhythm, bar_length }
 import ./ripples { Line }
 
 // No hand is steady enough to tap two keys in one millisecond, so this close counts as together.
-const same_instant = 35.0
+pub const same_instant = 35.0
 
 pub data Courtship { call: Rhythm, answer: Rhythm, places: Places, dance: Dance }
 

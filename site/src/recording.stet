@@ -1,7 +1,7 @@
 // Turns taps into beats. Its times are the page's, in milliseconds.
-import ./courtship { Courtship }
+import ./courtship { Courtship, same_instant }
 import ./pond { Voice }
-import ./rhythm { Beat, Rhythm, bar_length }
+import ./rhythm { Beat, Rhythm, bar_length, shortest_rest }
 
 // Someone who's still tapping when the bar ends would wipe out their own rhythm. So there has to be
 // a silence this long before a tap starts a new one.
@@ -29,7 +29,14 @@ pub fn hear(
     return (recording, if is_kept { :added } else { :dropped })
   }
 
-  (Recording.begin(edit courtship, voice, time), :began)
+  var begun = Recording.begin(edit courtship, voice, time)
+
+  // If the partner tapped at this same instant, and missed the old bar, it joins the new one.
+  if open is some(ended) and ended.just_missed_a_tap(time) {
+    _ = begun.tap(edit courtship, voice.partner(), time)
+  }
+
+  (begun, :began)
 }
 
 // Starts a new bar with this tap. If the partner is still waiting for a reply, its rhythm is kept.
@@ -43,7 +50,7 @@ fn Recording.begin(edit courtship: Courtship, voice: Voice, time: F64) -> Record
 
   var first_beat = 0
   if courtship.waits_for(voice) {
-    first_beat = min((courtship.rhythm(voice.partner()).beats.last() else 0) + breath, latest_reply)
+    first_beat = late_reply_to(courtship.rhythm(voice.partner()))
   } else {
     courtship.silence()
   }
@@ -51,6 +58,17 @@ fn Recording.begin(edit courtship: Courtship, voice: Voice, time: F64) -> Record
   var recording = Recording { bar_began: time - F64(first_beat), last_tap: time }
   _ = recording.tap(edit courtship, voice, time)
   recording
+}
+
+// The partner couldn't join in just beside a beat of its own, so the reply falls on such a beat.
+fn late_reply_to(rhythm: Rhythm) -> Beat {
+  due = min((rhythm.beats.last() else 0) + breath, latest_reply)
+  rhythm.beats.first_where(beat => (beat - due).abs() < shortest_rest) else due
+}
+
+// A tap that's under 5 ms late is rounded to the end of the bar, and hasn't missed it.
+fn Recording.just_missed_a_tap(self, time: F64) -> Bool {
+  time.is_near(@last_tap, same_instant) and @elapsed(@last_tap) >= F64(bar_length + 5)
 }
 
 pub fn Recording.elapsed(self, time: F64) -> F64 { time - @bar_began }
@@ -61,7 +79,11 @@ pub fn Recording.is_closed(self, time: F64) -> Bool {
 
 // Whether a tap belongs to this recording, or should begin another.
 fn Recording.takes(self, courtship: Courtship, voice: Voice, time: F64) -> Bool {
-  if courtship.waits_for(voice) { @elapsed(time) <= F64(bar_length) } else { not @is_closed(time) }
+  if courtship.waits_for(voice) {
+    courtship.snap(voice, @elapsed(time)) <= bar_length
+  } else {
+    not @is_closed(time)
+  }
 }
 
 // Returns false if the bar has ended, or has no room for the beat.
