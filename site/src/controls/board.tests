@@ -58,3 +58,13 @@ test "a strider can be tapped on a clear pond, but a click on one never wipes ou
   tab.click(css(".body.voice-answer"))
   expect rhythms_on(tab) == ["0.00 s", "0.50 s"]
 }
+
+test "two fingers on the two striders tap together" {
+  tab = open_full_size()
+  tab.click("Clear")
+  tab.finger_down(css(".body.voice-call"), 57.0, 57.0)
+  tab.finger_down(css(".body.voice-answer"), 57.0, 57.0, finger: 2)
+  tab.finger_up()
+  tab.finger_up(finger: 2)
+  expect rhythms_on(tab) == ["0.00 s", "0.00 s"]
+}

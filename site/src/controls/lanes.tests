@@ -68,3 +68,13 @@ test "a tap in the middle of a drag takes the dragged beat away, and nothing bre
   point_at_answer(tab, 4.5)
   expect rhythms_on(tab) == [call, answer]
 }
+
+test "a finger that rests on one beat doesn't hand it to the finger that drags another" {
+  tab = open_tab("/#0_1000.4000_-138.-238.138.-238_5.1")
+  lane = css("#lane-answer")
+  second = tab.bounding_box(lane).width / 5.0
+  tab.finger_down(lane, second, 10.0)
+  tab.finger_down(lane, 4.0 * second, 10.0, finger: 2)
+  tab.finger_move(lane, 2.0 * second, 10.0)
+  expect rhythms_on(tab) == ["0.00 s", "2.00, 4.00 s"]
+}
