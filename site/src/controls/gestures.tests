@@ -1,0 +1,60 @@
+// The rules that hold for every control that's dragged or tapped.
+import test_tabs { BrowserTab, css, open_tab }
+import ../helpers { rhythms_on }
+
+with test_tabs
+
+type Point = (F64, F64)
+
+// The pond keeps still unless it's recording, which makes these tests quicker.
+fn open_still(rhythms: Str) -> BrowserTab {
+  tab = open_tab("/#{rhythms}_-138.-200.138.-200_5.1")
+  tab.set_reduced_motion(true)
+  tab.reload()
+  tab
+}
+
+// The middle of the target, from the page's corner.
+fn middle_of(tab: BrowserTab, target: Str) -> Point {
+  (box, whole) = (tab.bounding_box(target), tab.bounding_box(css("main")))
+  ((box.x + box.width / 2.0 - whole.x).round(), (box.y + box.height / 2.0 - whole.y).round())
+}
+
+fn touch(tab: BrowserTab, at: Point, finger: Int) {
+  tab.finger_down(css("main"), at.0, at.1, finger: finger)
+}
+
+fn slide_and_lift(tab: BrowserTab, from: Point, pixels: F64, finger: Int) {
+  tab.finger_move(css("main"), from.0 + pixels, from.1, finger: finger)
+  tab.finger_up(finger: finger)
+}
+
+fn starts_on(tab: BrowserTab) -> List<Text?> {
+  ["call", "answer"].map(voice => tab.attribute(css("#start-{voice}"), "transform"))
+}
+
+const handles = [
+  "Starting place of the call",
+  "Starting place of the answer",
+  "Call beat 1",
+  "Call beat 2",
+  "Whole answer",
+]
+
+test "two fingers on any two handles drag them just as they would in turn" {
+  first = each(0..handles.size - 1)
+  second = each(first + 1..handles.size)
+  in_turn = open_still("1000.3000_500.2000")
+  points = [first, second].map(index => middle_of(in_turn, handles[index]))
+  for point in points {
+    before = (rhythms_on(in_turn), starts_on(in_turn))
+    touch(in_turn, point, 1)
+    slide_and_lift(in_turn, point, 40.0, 1)
+    expect (rhythms_on(in_turn), starts_on(in_turn)) != before
+  }
+
+  at_once = open_still("1000.3000_500.2000")
+  for index, point in points { touch(at_once, point, index + 1) }
+  for index, point in points { slide_and_lift(at_once, point, 40.0, index + 1) }
+  expect (rhythms_on(at_once), starts_on(at_once)) == (rhythms_on(in_turn), starts_on(in_turn))
+}
