@@ -15,16 +15,17 @@ const to_body = 55.0
 // A press that wanders less than this is a tap.
 const slack = 10.0
 
-data Grip { voice: Voice, pointer: Int, from: Vec2<F64>, feet: Vec2<F64>, has_moved: Bool = false }
+data Grip { voice: Voice, from: Vec2<F64>, feet: Vec2<F64>, has_moved: Bool = false }
 
-var grip: Grip? = none
+// What each pointer is holding, by its id.
+var grips = Map<Int, Grip>()
 
 pub view Board() {
   <div
     class="board"
     on.pointermove={follow(event)}
     on.pointerup={release(event)}
-    on.pointercancel={@grip = none}
+    on.pointercancel={_ = @grips.swap_remove(event.id)}
   >
     <Sheet
       title={titles.tidy(studio.title)}
@@ -75,22 +76,21 @@ fn pointed_at(event: PointerEvent) -> Vec2<F64>? {
 
 fn take_hold(voice: Voice, feet: Vec2<F64>, event: PointerEvent) {
   if event.button != 0 { return }
-  @grip = Grip { voice, pointer: event.id, from: pointed_at(event) else return, feet }
+  from = pointed_at(event) else return
+  @grips[event.id] = Grip { voice, from, feet }
 }
 
 fn follow(event: PointerEvent) {
-  held = @grip else return
+  held = @grips.get(event.id) else return
   moved = (pointed_at(event) else return) - held.from
-  if event.id != held.pointer or (moved.length() < slack and not held.has_moved) { return }
-  @grip = Grip { ..held, has_moved: true }
+  if moved.length() < slack and not held.has_moved { return }
+  @grips[event.id] = Grip { ..held, has_moved: true }
   studio.drag((edit it) => it.places.move(held.voice, held.feet + moved))
 }
 
 // A strider can be tapped like its pad, except where a fumbled drag would then wipe out the lace.
 fn release(event: PointerEvent) {
-  held = @grip else return
-  if event.id != held.pointer { return }
-  @grip = none
+  held = @grips.swap_remove(event.id) else return
   is_safe = playback.is_listening or not playback.timeline.is_answered
   if is_safe and not held.has_moved { tapping.tap(held.voice, event.time_stamp) }
 }

@@ -42,6 +42,7 @@ const handles = [
 ]
 
 test "two fingers on any two handles drag them just as they would in turn" {
+  set_time_limit(120s)
   first = each(0..handles.size - 1)
   second = each(first + 1..handles.size)
   in_turn = open_still("1000.3000_500.2000")

@@ -24,23 +24,26 @@ pub view Lanes() {
 }
 
 view Lane(voice: Voice) {
-  var grip: Grip? = none
+  // What each pointer is holding, by its id.
+  var grips = Map<Int, Grip>()
   var added_at: F64? = none
   live beats = studio.courtship.rhythm(voice).beats
 
   // A handle that's taken away in the middle of a drag never hears that it was let go.
-  task lose_grip {
+  task lose_grips {
     restart on @beats.size
 
-    @grip = none
+    @grips.clear()
   }
 
   fn take_hold(handle: Handle, time: Int, event: PointerEvent) {
-    if event.button == 0 { @grip = Grip { handle, client_x: event.client_x, time } }
+    if event.button == 0 {
+      @grips[event.id] = Grip { handle, client_x: event.client_x, time }
+    }
   }
 
   fn follow(event: PointerEvent) {
-    held = @grip else return
+    held = @grips.get(event.id) else return
     moved = event.client_x - held.client_x
     if moved.abs() < 2.0 and not studio.is_dragging { return }
     time = F64(held.time) + moved / event.width * F64(bar_length)
@@ -68,8 +71,8 @@ view Lane(voice: Voice) {
     role="presentation"
     on.click={if event.target_is_self { add(event) }}
     on.pointermove={follow(event)}
-    on.pointerup={@grip = none}
-    on.pointercancel={@grip = none}
+    on.pointerup={_ = @grips.swap_remove(event.id)}
+    on.pointercancel={_ = @grips.swap_remove(event.id)}
   >
     if @beats.size > 1 {
       <Slider
