@@ -132,3 +132,15 @@ test "two fingers tap together, and lifting them doesn't tap again" {
   tab.finger_up()
   expect rhythms_on(tab) == ["0.00, 0.50 s", "0.00 s"]
 }
+
+test "Space on the Call pad taps together with J" {
+  tab = open_tab("/")
+  tab.focus("Call")
+  tab.key_down("space")
+  tab.press("j")
+  wait(120ms)
+  tab.key_repeat("space")
+  wait(120ms)
+  tab.key_up("space")
+  expect rhythms_on(tab) == ["0.00 s", "0.00 s"]
+}

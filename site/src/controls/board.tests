@@ -68,3 +68,15 @@ test "two fingers on the two striders tap together" {
   tab.finger_up(finger: 2)
   expect rhythms_on(tab) == ["0.00 s", "0.00 s"]
 }
+
+test "a strider's beat falls when it's pressed, and not when it's let go" {
+  tab = open_full_size()
+  tab.click("Clear")
+  tab.hover(css(".body.voice-call"))
+  tab.pointer_down()
+  wait(300ms)
+  tab.pointer_up()
+  wait(200ms)
+  tab.click(css(".body.voice-call"))
+  expect rhythms_on(tab) == ["0.00, 0.50 s", "silent"]
+}
