@@ -1,5 +1,5 @@
 // The rules that hold for every control that's dragged or tapped.
-import test_tabs { BrowserTab, css, open_tab }
+import test_tabs { BrowserTab, css, open_tab, wait }
 import ../helpers { rhythms_on }
 
 with test_tabs
@@ -58,4 +58,48 @@ test "two fingers on any two handles drag them just as they would in turn" {
   for index, point in points { touch(at_once, point, index + 1) }
   for index, point in points { slide_and_lift(at_once, point, 40.0, index + 1) }
   expect (rhythms_on(at_once), starts_on(at_once)) == (rhythms_on(in_turn), starts_on(in_turn))
+}
+
+type Way = finger(on: Text) | key(Text)
+
+fn press(tab: BrowserTab, way: Way, finger: Int) {
+  match way {
+    :finger(on) => touch(tab, middle_of(tab, css(on)), finger)
+    :key(name) => tab.key_down(name)
+  }
+
+  wait(200ms)
+}
+
+fn lift(tab: BrowserTab, way: Way, finger: Int) {
+  match way {
+    :finger(_) => tab.finger_up(finger: finger)
+    :key(name) => tab.key_up(name)
+  }
+
+  wait(130ms)
+}
+
+test "however two taps are made and held, each beat falls at its press" {
+  set_time_limit(120s)
+  call: Way = each(
+    :finger(".pad-call"),
+    :finger(".body.voice-call"),
+    :finger(".start.voice-call"),
+    :key("f"),
+    :key("enter"),
+    :key("space"),
+  )
+  tab = open_still("0_0")
+  tab.set_frame_rate(4)
+  for answer in [Way.finger(".body.voice-answer"), :key("j")] {
+    taps = [(call, 1), (answer, 2)]
+    for lifts in [taps, [taps[1], taps[0]]] {
+      tab.click("Clear")
+      tab.focus("Call")
+      for (way, finger) in taps { press(tab, way, finger) }
+      for (way, finger) in lifts { lift(tab, way, finger) }
+      expect rhythms_on(tab) == ["0.00 s", "0.20 s"]
+    }
+  }
 }
