@@ -5,7 +5,44 @@ import ./recording
 import ./sound
 import ./studio
 
+data Press { pointer: Int, voice: Voice, time: F64 }
+
+// Presses on the striders, oldest first. Each may yet turn out to be a tap or a drag.
+var undecided = List<Press>()
+
+pub fn press_strider(pointer: Int, voice: Voice, time: F64) {
+  withdraw(pointer)
+  @undecided.push(Press { pointer, voice, time })
+}
+
+pub fn withdraw(pointer: Int) { @undecided.retain(press => press.pointer != pointer) }
+
+// A press that hasn't been withdrawn by now was a tap.
+pub fn lift(pointer: Int) {
+  if @undecided.first_where(press => press.pointer == pointer) is some(lifted) {
+    settle(lifted.time)
+  }
+}
+
+// Taps have to be recorded in order, so each one settles the presses before it as taps too.
+fn settle(time: F64) {
+  while @undecided.any(press => press.time <= time) {
+    oldest = @undecided.remove(0)
+
+    // A strider can be tapped like its pad, except where a fumbled drag would then wipe out the
+    // lace.
+    if playback.is_listening or not playback.timeline.is_answered {
+      record(oldest.voice, oldest.time)
+    }
+  }
+}
+
 pub fn tap(voice: Voice, time: F64) {
+  settle(time)
+  record(voice, time)
+}
+
+fn record(voice: Voice, time: F64) {
   var courtship = copy studio.courtship
   (open, outcome) = recording.hear(playback.recording, edit courtship, voice, time)
   if outcome == :began {

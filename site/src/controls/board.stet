@@ -25,7 +25,7 @@ pub view Board() {
     class="board"
     on.pointermove={follow(event)}
     on.pointerup={release(event)}
-    on.pointercancel={_ = @grips.swap_remove(event.id)}
+    on.pointercancel={cancel(event)}
   >
     <Sheet
       title={titles.tidy(studio.title)}
@@ -78,6 +78,7 @@ fn take_hold(voice: Voice, feet: Vec2<F64>, event: PointerEvent) {
   if event.button != 0 { return }
   from = pointed_at(event) else return
   @grips[event.id] = Grip { voice, from, feet }
+  tapping.press_strider(event.id, voice, event.time_stamp)
 }
 
 fn follow(event: PointerEvent) {
@@ -85,14 +86,18 @@ fn follow(event: PointerEvent) {
   moved = (pointed_at(event) else return) - held.from
   if moved.length() < slack and not held.has_moved { return }
   @grips[event.id] = Grip { ..held, has_moved: true }
+  tapping.withdraw(event.id)
   studio.drag((edit it) => it.places.move(held.voice, held.feet + moved))
 }
 
-// A strider can be tapped like its pad, except where a fumbled drag would then wipe out the lace.
 fn release(event: PointerEvent) {
-  held = @grips.swap_remove(event.id) else return
-  is_safe = playback.is_listening or not playback.timeline.is_answered
-  if is_safe and not held.has_moved { tapping.tap(held.voice, event.time_stamp) }
+  _ = @grips.swap_remove(event.id)
+  tapping.lift(event.id)
+}
+
+fn cancel(event: PointerEvent) {
+  _ = @grips.swap_remove(event.id)
+  tapping.withdraw(event.id)
 }
 
 fn step(voice: Voice, event: KeyEvent) {

@@ -23,13 +23,16 @@ pub fn strike(pad: Pad, time: F64) {
 pub view Pads() {
   <div class="pads">
     for pad in Pad.all {
-      // A beat falls when the pad goes down. A click with no count comes from a keyboard.
+      // A beat falls when the pad goes down. A click with no count comes from Enter or a screen
+      // reader. Space wouldn't click until it came up, so it's heard as a key.
       <button
         class="plain pad-{pad.name}"
         aria-label={pad.label}
         aria-keyshortcuts={pad.key}
         on.pointerdown={if event.button == 0 { strike(pad, event.time_stamp) }}
         on.click={if event.click_count == 0 { strike(pad, event.time_stamp) }}
+        on.keydown.space.prevent={if not event.repeat { strike(pad, event.time_stamp) }}
+        on.keyup.space.prevent={}
       >
         {pad.label}<kbd>{pad.key.upper_ascii()}</kbd>
       </button>
