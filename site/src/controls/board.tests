@@ -80,3 +80,12 @@ test "a strider's beat falls when it's pressed, and not when it's let go" {
   tab.click(css(".body.voice-call"))
   expect rhythms_on(tab) == ["0.00, 0.50 s", "silent"]
 }
+
+test "on a phone, a finger that rolls four pixels still taps" {
+  tab = open_tab("/#__-138.-238.138.-238_5.1")
+  tab.resize(360, 740)
+  tab.finger_down("Starting place of the call", 19.0, 19.0)
+  tab.finger_move("Starting place of the call", 23.0, 19.0)
+  tab.finger_up()
+  expect rhythms_on(tab) == ["0.00 s", "silent"] and tab.is_visible("55 mm")
+}
