@@ -103,3 +103,21 @@ test "however two taps are made and held, each beat falls at its press" {
     }
   }
 }
+
+test "on any screen, a slight roll on a strider is a tap, and a real move is a drag" {
+  set_time_limit(120s)
+  (width, height) = each((320, 640), (740, 360), (1280, 800), (3200, 2000))
+  tab = open_still("0_0")
+  tab.resize(width, height)
+  for (pixels, call) in [(6.0, "0.00 s"), (-6.0, "0.00 s"), (12.0, "silent"), (-12.0, "silent")] {
+    tab.press("b")
+    tab.click("Clear")
+    tab.focus("Starting place of the call")
+    distance = tab.texts(css("#dimension"))
+    point = middle_of(tab, "Starting place of the call")
+    touch(tab, point, 1)
+    slide_and_lift(tab, point, pixels, 1)
+    expect rhythms_on(tab) == [call, "silent"]
+    expect (tab.texts(css("#dimension")) != distance) == (call == "silent")
+  }
+}
