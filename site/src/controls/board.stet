@@ -12,10 +12,16 @@ import ../titles
 // How far behind its forefeet the middle of a strider's body is.
 const to_body = 55.0
 
-// A press that wanders less than this is a tap.
-const slack = 10.0
+// A press that wanders fewer pixels than this is a tap, however large the sheet is drawn.
+const slack = 8.0
 
-data Grip { voice: Voice, from: Vec2<F64>, feet: Vec2<F64>, has_moved: Bool = false }
+data Grip {
+  voice: Voice,
+  from: Vec2<F64>,
+  on_screen: Vec2<F64>,
+  feet: Vec2<F64>,
+  has_moved: Bool = false,
+}
 
 // What each pointer is holding, by its id.
 var grips = Map<Int, Grip>()
@@ -77,14 +83,15 @@ fn pointed_at(event: PointerEvent) -> Vec2<F64>? {
 fn take_hold(voice: Voice, feet: Vec2<F64>, event: PointerEvent) {
   if event.button != 0 { return }
   from = pointed_at(event) else return
-  @grips[event.id] = Grip { voice, from, feet }
+  @grips[event.id] = Grip { voice, from, on_screen: vec2(event.client_x, event.client_y), feet }
   tapping.press_strider(event.id, voice, event.time_stamp)
 }
 
 fn follow(event: PointerEvent) {
   held = @grips.get(event.id) else return
   moved = (pointed_at(event) else return) - held.from
-  if moved.length() < slack and not held.has_moved { return }
+  wandered = vec2(event.client_x, event.client_y) - held.on_screen
+  if wandered.length() < slack and not held.has_moved { return }
   @grips[event.id] = Grip { ..held, has_moved: true }
   tapping.withdraw(event.id)
   studio.drag((edit it) => it.places.move(held.voice, held.feet + moved))
