@@ -89,3 +89,9 @@ test "on a phone, a finger that rolls four pixels still taps" {
   tab.finger_up()
   expect rhythms_on(tab) == ["0.00 s", "silent"] and tab.is_visible("55 mm")
 }
+
+test "a click on a starting mark keeps two rhythms whose ripples don't meet yet" {
+  tab = open_tab("/#0.100_4900.5000_-138.-238.138.-238_5.1")
+  tab.click("Starting place of the call")
+  expect rhythms_on(tab) == ["0.00, 0.10 s", "4.90, 5.00 s"]
+}
