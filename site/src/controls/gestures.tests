@@ -121,3 +121,21 @@ test "on any screen, a slight roll on a strider is a tap, and a real move is a d
     expect (tab.texts(css("#dimension")) != distance) == (call == "silent")
   }
 }
+
+test "a click on a strider or its mark taps for a silent one, and never loses a beat" {
+  set_time_limit(120s)
+  tab = open_still(each("_", "0.300_", "_0.300", "0.300_900", "0.100_4900.5000"))
+  before = rhythms_on(tab)
+  for index, voice in ["call", "answer"] {
+    for handle in ["body", "start"] {
+      tab.click(css(".{handle}.voice-{voice}"))
+      if before[index] == "silent" {
+        after = rhythms_on(tab)
+        expect after[index] != "silent" and after[1 - index] == before[1 - index]
+        tab.click("Undo")
+      }
+
+      expect rhythms_on(tab) == before
+    }
+  }
+}
