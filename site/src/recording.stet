@@ -39,6 +39,12 @@ pub fn hear(
   (begun, :began)
 }
 
+// Whether this tap would throw beats away, to start a new courtship.
+pub fn would_wipe(open: Recording?, courtship: Courtship, voice: Voice, time: F64) -> Bool {
+  is_taken = open is some(present) and present.takes(courtship, voice, time)
+  not is_taken and not courtship.rhythm(voice).is_silent()
+}
+
 // Starts a new bar with this tap. If the partner is still waiting for a reply, its rhythm is kept.
 fn Recording.begin(edit courtship: Courtship, voice: Voice, time: F64) -> Recording {
   claim courtship.places == old courtship.places and courtship.dance == old courtship.dance

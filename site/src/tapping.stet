@@ -29,9 +29,8 @@ fn settle(time: F64) {
   while @undecided.any(press => press.time <= time) {
     oldest = @undecided.remove(0)
 
-    // A strider can be tapped like its pad, except where a fumbled drag would then wipe out the
-    // lace.
-    if playback.is_listening or not playback.timeline.is_answered {
+    // A strider can be tapped like its pad, except where a fumbled drag would then wipe out beats.
+    if not recording.would_wipe(playback.recording, studio.courtship, oldest.voice, oldest.time) {
       record(oldest.voice, oldest.time)
     }
   }
