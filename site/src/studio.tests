@@ -15,6 +15,15 @@ test "a whole recording is undone and redone as one step" {
   expect rhythms_on(tab) == ["0.00, 0.50 s", "0.50 s"] and tab.is_disabled("Redo")
 }
 
+test "a recording is a step of its own, even if its first tap changes nothing" {
+  tab = open_tab("/#0__-138.-238.138.-238_5.1")
+  tab.press("f")
+  wait(300ms)
+  tab.press("j")
+  tab.click("Undo")
+  expect rhythms_on(tab) == ["0.00 s", "silent"]
+}
+
 test "Clear leaves a still pond, and Undo brings the lace back" {
   tab = open_tab("/")
   tab.click("Clear")
