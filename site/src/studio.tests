@@ -79,3 +79,46 @@ test "Undo takes back each kind of change in turn, and Redo makes it again" {
     expect link_on(tab) == later
   }
 }
+
+type Change = tap_once | tap_and_reply | move | clear | study
+
+fn make(tab: BrowserTab, change: Change) {
+  match change {
+    :tap_once | :tap_and_reply => {
+      tab.click("Call")
+      if change == :tap_and_reply { tab.click("Answer") }
+      tab.click("Pause")
+    }
+    :move => tab.press_in("Starting place of the call", "left")
+    :clear => if tab.is_enabled("Clear") { tab.click("Clear") }
+    :study => tab.click("Circling")
+  }
+}
+
+fn work_on(tab: BrowserTab) -> List<Text> { tab.texts(css("#dimension, #title, .times")) }
+
+test "after any two changes, Undo and Redo stop at just the sheets that were seen" {
+  set_time_limit(120s)
+  first = each(Change.all)
+  tab = open_tab("/#0_0_-138.-238.138.-238_5.1")
+  tab.type("Title", "Mine")
+  for second in Change.all {
+    var seen: List<List<Text>> = [work_on(tab)]
+    for change in [first, second] {
+      make(tab, change)
+      if seen.last() != work_on(tab) { seen.push(work_on(tab)) }
+    }
+
+    earlier = seen[..seen.size - 1].reversed()
+    expect_stops(tab, "Undo", earlier)
+    expect_stops(tab, "Redo", seen[1..])
+    expect_stops(tab, "Undo", earlier)
+  }
+}
+
+fn expect_stops(tab: BrowserTab, button: Str, sheets: [List<Text>]) {
+  for sheet in sheets {
+    tab.click(button)
+    expect work_on(tab) == sheet
+  }
+}
