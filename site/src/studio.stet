@@ -11,13 +11,21 @@ pub var history = History<Courtship>.new()
 // All the changes that one drag makes are a single step for Undo.
 pub var is_dragging = false
 
+// A step goes into the history with its first real change, which may not be its first tap.
+var is_step_recorded = false
+
 // Changes the courtship as a part of the latest step.
-pub fn amend(changed: Courtship) { @courtship = changed }
+pub fn amend(changed: Courtship) {
+  if changed == @courtship { return }
+  if not @is_step_recorded { @history.record(@courtship) }
+  @is_step_recorded = true
+  @courtship = changed
+}
 
 // Changes the courtship as a step of its own.
 pub fn step_to(changed: Courtship) {
-  if changed != @courtship { @history.record(@courtship) }
-  @courtship = changed
+  @is_step_recorded = false
+  amend(changed)
   @is_dragging = false
 }
 

@@ -106,7 +106,9 @@ test "after any two changes, Undo and Redo stop at just the sheets that were see
     var seen: List<List<Text>> = [work_on(tab)]
     for change in [first, second] {
       make(tab, change)
-      if seen.last() != work_on(tab) { seen.push(work_on(tab)) }
+
+      // Two taps always change the sheet on the way, even if they end up where it began.
+      if change == :tap_and_reply or seen.last() != work_on(tab) { seen.push(work_on(tab)) }
     }
 
     earlier = seen[..seen.size - 1].reversed()
