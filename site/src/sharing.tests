@@ -40,3 +40,12 @@ test "a broken link says so, and opens on the usual study" {
   expect tab.is_visible("That link doesn't hold a whole courtship.")
   expect tab.is_visible("9 of 36")
 }
+
+test "Undo brings back the title that a friend's link replaced" {
+  tab = open_tab("/")
+  tab.type("Title", "Mine")
+  tab.visit("/#0_0_-138.-238.138.-238_5.1_Theirs")
+  expect tab.value("Title") == "Theirs"
+  tab.click("Undo")
+  expect tab.value("Title") == "Mine"
+}
