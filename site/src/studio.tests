@@ -80,7 +80,9 @@ test "Undo takes back each kind of change in turn, and Redo makes it again" {
   }
 }
 
-type Change = tap_once | tap_and_reply | move | clear | study
+const small_sheet = "/#0_0_-138.-238.138.-238_5.1"
+
+type Change = tap_once | tap_and_reply | move | clear | study | other_link | retitled_link
 
 fn make(tab: BrowserTab, change: Change) {
   match change {
@@ -92,7 +94,15 @@ fn make(tab: BrowserTab, change: Change) {
     :move => tab.press_in("Starting place of the call", "left")
     :clear => if tab.is_enabled("Clear") { tab.click("Clear") }
     :study => tab.click("Circling")
+    :other_link => follow(tab, "/#0_900_-100.-238.100.-238_5.1")
+    :retitled_link => follow(tab, "{small_sheet}_Theirs")
   }
+}
+
+// It waits for the address to catch up first, as it would have while a person fetched the link.
+fn follow(tab: BrowserTab, address: Str) {
+  wait(400ms)
+  tab.visit(address)
 }
 
 fn work_on(tab: BrowserTab) -> List<Text> { tab.texts(css("#dimension, #title, .times")) }
@@ -100,7 +110,8 @@ fn work_on(tab: BrowserTab) -> List<Text> { tab.texts(css("#dimension, #title, .
 test "after any two changes, Undo and Redo stop at just the sheets that were seen" {
   set_time_limit(120s)
   first = each(Change.all)
-  tab = open_tab("/#0_0_-138.-238.138.-238_5.1")
+  tab = open_tab(small_sheet)
+  tab.set_frame_rate(4)
   tab.type("Title", "Mine")
   for second in Change.all {
     var seen: List<List<Text>> = [work_on(tab)]
@@ -123,4 +134,16 @@ fn expect_stops(tab: BrowserTab, button: Str, sheets: [List<Text>]) {
     tab.click(button)
     expect work_on(tab) == sheet
   }
+}
+
+test "Undo leaves a typed title alone, unless it leaves that title's link, and Redo brings it back" {
+  change = each(Change.all)
+  tab = open_tab("{small_sheet}_First")
+  make(tab, change)
+  tab.type("Title", "Second")
+  tab.click("Undo")
+  expect tab.value("Title")
+    == if change is :other_link | :retitled_link { "First" } else { "Second" }
+  tab.click("Redo")
+  expect tab.value("Title") == "Second"
 }
