@@ -22,8 +22,7 @@ task read_address {
   }
 
   @in_address = fragment
-  studio.rename(title)
-  studio.open(courtship)
+  studio.open_link(courtship, title)
 }
 
 // Browsers limit how often an address may change, so this waits for a drag to settle.

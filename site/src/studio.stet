@@ -4,9 +4,13 @@ import ./courtship { Courtship }
 import ./playback
 import ./studies
 
+// A title stays as it was last typed, unless Undo or Redo passes the opening of a link.
+pub type Version { courtship: Courtship, title: Text, links_opened: Int }
+
 pub var courtship = studies.shy_reply
 pub var title = ""
-pub var history = History<Courtship>.new()
+var links_opened = 0
+pub var history = History<Version>.new()
 
 // All the changes that one drag makes are a single step for Undo.
 pub var is_dragging = false
@@ -17,7 +21,7 @@ var is_step_recorded = false
 // Changes the courtship as a part of the latest step.
 pub fn amend(changed: Courtship) {
   if changed == @courtship { return }
-  if not @is_step_recorded { @history.record(@courtship) }
+  if not @is_step_recorded { @history.record(present()) }
   @is_step_recorded = true
   @courtship = changed
 }
@@ -31,6 +35,15 @@ pub fn step_to(changed: Courtship) {
 
 pub fn open(chosen: Courtship) {
   step_to(chosen)
+  playback.unfold()
+}
+
+pub fn open_link(linked: Courtship, linked_title: Str) {
+  if linked != @courtship or linked_title != @title {
+    @history.record(present())
+    restore(Version { courtship: linked, title: linked_title, links_opened: @links_opened + 1 })
+  }
+
   playback.unfold()
 }
 
@@ -63,14 +76,23 @@ pub fn revise(change: fn(edit Courtship)) {
 }
 
 pub fn go_back() {
-  if @history.undo(edit @courtship) { show_restored() }
+  var version = present()
+  if @history.undo(edit version) { restore(version) }
 }
 
 pub fn go_forward() {
-  if @history.redo(edit @courtship) { show_restored() }
+  var version = present()
+  if @history.redo(edit version) { restore(version) }
 }
 
-fn show_restored() {
+fn present() -> Version {
+  Version { courtship: @courtship, title: @title, links_opened: @links_opened }
+}
+
+fn restore(version: Version) {
+  @courtship = version.courtship
+  if version.links_opened != @links_opened { @title = version.title }
+  @links_opened = version.links_opened
   @is_dragging = false
   playback.finish()
 }
