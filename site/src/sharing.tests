@@ -49,3 +49,29 @@ test "Undo brings back the title that a friend's link replaced" {
   tab.click("Undo")
   expect tab.value("Title") == "Mine"
 }
+
+test "a courtship outlasts a broken link and a reload" {
+  tab = open_tab("/#0_900_-138.-238.138.-238_5.1_Mine")
+  tab.visit("/#0.300_18")
+  wait(1s)
+  tab.reload()
+  expect rhythms_on(tab) == ["0.00 s", "0.90 s"] and tab.value("Title") == "Mine"
+}
+
+test "Back leaves a link for the opening study" {
+  tab = open_tab("/")
+  tab.visit("/#0_900_-138.-238.138.-238_5.1")
+  tab.back()
+  expect tab.texts(css("[aria-pressed=true]")) == ["Shy reply"]
+}
+
+test "a reload in a run of quick changes doesn't lose them all" {
+  tab = open_tab("/")
+  for count in 1..=10 {
+    tab.type("Title", "a".repeat(count))
+    wait(200ms)
+  }
+
+  tab.reload()
+  expect tab.value("Title").starts_with("a".repeat(9))
+}
