@@ -19,3 +19,6 @@ pub fn courtship_of(call: [Int], answer: [Int]) -> Courtship {
 
 // The call and the answer, as the title block gives them.
 pub fn rhythms_on(tab: BrowserTab) -> List<Text> { tab.texts(css("#title-block .times")) }
+
+// The starting distance, the title and both rhythms.
+pub fn work_on(tab: BrowserTab) -> List<Text> { tab.texts(css("#dimension, #title, .times")) }

@@ -1,5 +1,5 @@
 import test_tabs { css, open_tab, wait }
-import ./helpers { rhythms_on }
+import ./helpers { rhythms_on, work_on }
 
 with test_tabs
 
@@ -74,4 +74,39 @@ test "a reload in a run of quick changes doesn't lose them all" {
 
   tab.reload()
   expect tab.value("Title").starts_with("a".repeat(9))
+}
+
+type Step = retitle | move | undo | good_link | broken_link | bare_address | there_and_back
+type Pause = Int where 0 <= it <= 500
+type Steps = List<(Step, Pause)> where it.size <= 8
+
+test "whatever was done, a reload shows a sheet that was there in the last 400 ms" (steps: Steps) {
+  set_time_limit(120s)
+  tab = open_tab("/")
+  tab.set_frame_rate(4)
+  var now = 0
+
+  // Each earlier sheet, and when it was replaced.
+  var replaced = List<(List<Text>, Int)>()
+  for index, (step, pause) in steps {
+    replaced.push((work_on(tab), now))
+    match step {
+      :retitle => tab.type("Title", "{index}")
+      :move => tab.press_in("Starting place of the call", "left")
+      :undo => tab.press_in("Finish", "ctrl+z")
+      :good_link | :there_and_back => tab.visit("/#0_900_-100.0.100.0_5.1_Link{index}")
+      :broken_link => tab.visit("/#0.300_{index}")
+      :bare_address => tab.visit("/#")
+    }
+
+    if step == :there_and_back { tab.back() }
+    wait(Duration.from_ms(pause))
+    now += pause
+  }
+
+  latest = work_on(tab)
+  tab.reload()
+  reloaded = work_on(tab)
+  expect reloaded == latest
+    or replaced.any(((sheet, when)) => sheet == reloaded and now - when < 400)
 }

@@ -1,5 +1,5 @@
 import test_tabs { BrowserTab, css, open_tab, role, wait }
-import ./helpers { rhythms_on }
+import ./helpers { rhythms_on, work_on }
 
 with test_tabs
 
@@ -104,8 +104,6 @@ fn follow(tab: BrowserTab, address: Str) {
   wait(400ms)
   tab.visit(address)
 }
-
-fn work_on(tab: BrowserTab) -> List<Text> { tab.texts(css("#dimension, #title, .times")) }
 
 test "after any two changes, Undo and Redo stop at just the sheets that were seen" {
   set_time_limit(120s)
