@@ -8,16 +8,19 @@ import ./studio
 
 live current = link.write(studio.courtship, studio.title)
 
-// The link that the address stands for. A bare address stands for the opening study.
-var in_address = link.write(studio.courtship, studio.title)
+const opening = link.write(studio.opening, "")
+
+// The link that a reload would open. A bare or a broken address stands for the opening study.
+var in_address = opening
 
 task read_address {
   restart on router.fragment()
 
-  fragment = router.fragment()
-  if fragment.is_empty() or fragment == @in_address { return }
+  fragment = if router.fragment().is_empty() { opening } else { router.fragment() }
+  if fragment == @in_address { return }
   (courtship, title) = link.read(fragment) else {
     toasts.show("That link doesn't hold a whole courtship.", kind: :warning)
+    @in_address = opening
     return
   }
 
@@ -25,11 +28,10 @@ task read_address {
   studio.open_link(courtship, title)
 }
 
-// Browsers limit how often an address may change, so this waits for a drag to settle.
+// The router keeps within the browsers' limits on how often an address may change.
 task write_address {
-  restart on @current
+  restart on @current, @in_address
 
-  await sleep(300ms)
   if @current != @in_address { update_address() }
 }
 
@@ -42,7 +44,9 @@ pub action copy_link() {
   skip if running
 
   update_address()
-  if await Clipboard.write(window.location.href) {
+
+  // After a long drag, the browser's own address is a moment behind the router's.
+  if await Clipboard.write("{window.location.origin}{router.url}") {
     toasts.show("Copied a link that plays this courtship.", kind: :success)
   } else {
     toasts.show("This browser wouldn't copy it. The link is in the address bar.", kind: :warning)

@@ -14,6 +14,18 @@ test "a friend who opens a copied link sees the same courtship from its start" {
   expect friend.texts(css("#title")) == ["100% for Zoë_#1"] and friend.is_visible("0 of 24")
 }
 
+test "a copied link is up to date, after no change or more than an address can keep up with" {
+  set_time_limit(120s)
+  nudges = each(0, 150)
+  tab = open_tab("/")
+  for _ in 0..nudges { tab.press_in("Answer beat 5", "right") }
+  tab.click("Copy link")
+  (page, fragment) = (tab.copied() else "").cut('#')
+  expect page.starts_with("http") and page.ends_with("/")
+  expect fragment
+    == "0.300.600.900.1200_1800.2100.2400.2700.{3000 + 10 * nudges}_-138.-238.138.-238_12.3"
+}
+
 test "a title outlasts a reload, whatever an address would make of its characters" {
   title = each("50%25 %", "a+b & c?d=/e", "_#_", " spaced  out ", "\"<`>\\", "🪷 水黽")
   tab = open_tab("/")
@@ -65,7 +77,7 @@ test "Back leaves a link for the opening study" {
   expect tab.texts(css("[aria-pressed=true]")) == ["Shy reply"]
 }
 
-test "a reload in a run of quick changes doesn't lose them all" {
+test "a reload in a run of quick changes loses none of them" {
   tab = open_tab("/")
   for count in 1..=10 {
     tab.type("Title", "a".repeat(count))
@@ -73,23 +85,18 @@ test "a reload in a run of quick changes doesn't lose them all" {
   }
 
   tab.reload()
-  expect tab.value("Title").starts_with("a".repeat(9))
+  expect tab.value("Title") == "a".repeat(10)
 }
 
 type Step = retitle | move | undo | good_link | broken_link | bare_address | there_and_back
 type Pause = Int where 0 <= it <= 500
 type Steps = List<(Step, Pause)> where it.size <= 8
 
-test "whatever was done, a reload shows a sheet that was there in the last 400 ms" (steps: Steps) {
+test "whatever was done, a reload shows the same sheet" (steps: Steps) {
   set_time_limit(120s)
   tab = open_tab("/")
   tab.set_frame_rate(4)
-  var now = 0
-
-  // Each earlier sheet, and when it was replaced.
-  var replaced = List<(List<Text>, Int)>()
   for index, (step, pause) in steps {
-    replaced.push((work_on(tab), now))
     match step {
       :retitle => tab.type("Title", "{index}")
       :move => tab.press_in("Starting place of the call", "left")
@@ -101,12 +108,9 @@ test "whatever was done, a reload shows a sheet that was there in the last 400 m
 
     if step == :there_and_back { tab.back() }
     wait(Duration.from_ms(pause))
-    now += pause
   }
 
   latest = work_on(tab)
   tab.reload()
-  reloaded = work_on(tab)
-  expect reloaded == latest
-    or replaced.any(((sheet, when)) => sheet == reloaded and now - when < 400)
+  expect work_on(tab) == latest
 }

@@ -7,7 +7,9 @@ import ./studies
 // A title stays as it was last typed, unless Undo or Redo passes the opening of a link.
 pub type Version { courtship: Courtship, title: Text, links_opened: Int }
 
-pub var courtship = studies.shy_reply
+pub const opening = studies.shy_reply
+
+pub var courtship = opening
 pub var title = ""
 var links_opened = 0
 pub var history = History<Version>.new()
