@@ -144,3 +144,14 @@ test "Space on the Call pad taps together with J" {
   tab.key_up("space")
   expect rhythms_on(tab) == ["0.00 s", "0.00 s"]
 }
+
+test "the page doesn't ask for a new courtship while it's ignoring taps" {
+  tab = open_tab("/")
+  tab.set_frame_rate(4)
+  tab.press("b")
+  wait(5600ms)
+  expect tab.texts(role(:status))
+    == ["The five seconds are up. Wait a moment before you tap again."]
+  wait(1500ms)
+  expect tab.has_text(role(:status), "For a new one, tap a few beats")
+}
