@@ -155,3 +155,28 @@ test "the page doesn't ask for a new courtship while it's ignoring taps" {
   wait(1500ms)
   expect tab.has_text(role(:status), "For a new one, tap a few beats")
 }
+
+test "a tap after the five seconds is ignored only while the page asks for something else" {
+  set_time_limit(120s)
+
+  // The call has a reply, one that's too late to meet it, or none.
+  (reply, delay) = each(("j", 500ms), ("j", 4800ms), ("f", 500ms))
+  key = each("f", "j")
+  tab = open_tab("/#__-138.-238.138.-238_5.1")
+  tab.set_frame_rate(4)
+  tab.press("f")
+  wait(delay)
+  tab.press(reply)
+  wait(5s - delay)
+  for pause in [400ms, 1400ms, 1900ms] {
+    wait(pause)
+    is_warned = tab.has_text(role(:status), "Wait a moment")
+      or (key == "f"
+        and pause < 1500ms
+        and tab.has_text(role(:status), "You can still tap Answer."))
+    before = rhythms_on(tab)
+    tab.press(key)
+    expect (rhythms_on(tab) == before) == is_warned
+    if not is_warned { break }
+  }
+}
