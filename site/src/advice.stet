@@ -3,6 +3,8 @@ import ./courtship { Courtship }
 import ./pond { Voice }
 import ./rhythm { most_beats }
 
+const wait_first = "Wait a moment before you tap again."
+
 pub fn while_listening(courtship: Courtship) -> Text {
   for voice in Voice.all {
     if courtship.waits_for(voice) { return "Listening… now reply on {voice.label}." }
@@ -15,7 +17,8 @@ pub fn while_listening(courtship: Courtship) -> Text {
   }
 }
 
-pub fn afterward(courtship: Courtship, is_over: Bool) -> Text {
+// While a recording is closing, it takes only a reply that's still owed.
+pub fn afterward(courtship: Courtship, is_closing: Bool, is_over: Bool) -> Text {
   for voice in Voice.all {
     if courtship.waits_for(voice) {
       return "No reply, so the pond stays blank. You can still tap {voice.label}."
@@ -25,7 +28,10 @@ pub fn afterward(courtship: Courtship, is_over: Bool) -> Text {
   if courtship.is_silent() {
     "The pond is still. Tap a few beats on Call, and then a few on Answer."
   } else if courtship.petal().is_empty() {
-    "These ripples never meet. Reply sooner, or start farther apart."
+    next = if is_closing { wait_first } else { "Reply sooner, or start farther apart." }
+    "These ripples never meet. {next}"
+  } else if is_closing {
+    "The five seconds are up. {wait_first}"
   } else if is_over {
     "Their feet touch. Save the sheet, or tap to begin another."
   } else {

@@ -42,7 +42,7 @@ pub view Pads() {
     if playback.is_listening {
       {advice.while_listening(studio.courtship)}
     } else {
-      {advice.afterward(studio.courtship, playback.is_over)}
+      {advice.afterward(studio.courtship, playback.recording is not none, playback.is_over)}
     }
   </p>
 }
