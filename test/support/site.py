@@ -39,6 +39,22 @@ def open_link(browser, link, showing, pixels_to_a_unit=3):
     wait_until(lambda: browser.call("text => document.body?.textContent.includes(text)", showing))
 
 
+def middle_of(browser, selector):
+    box = browser.call("it => document.querySelector(it).getBoundingClientRect().toJSON()", selector)
+    return {"x": box["x"] + box["width"] / 2, "y": box["y"] + box["height"] / 2}
+
+
+def click(browser, selector):
+    point = middle_of(browser, selector)
+    for kind in "mousePressed", "mouseReleased":
+        browser.send("Input.dispatchMouseEvent", type=kind, button="left", clickCount=1, **point)
+
+
+def press(browser, key):
+    for kind in "keyDown", "keyUp":
+        browser.send("Input.dispatchKeyEvent", type=kind, key=key)
+
+
 def photograph_sheet(browser):
     box = browser.call("() => document.querySelector('#sheet').getBoundingClientRect().toJSON()")
     clip = {key: box[key] for key in ("x", "y", "width", "height")}
