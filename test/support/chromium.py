@@ -62,7 +62,7 @@ class Chromium:
         """Calls a JavaScript function in the page, and returns its result."""
         reply = self.send(
             "Runtime.evaluate", expression=f"({function})(...{json.dumps(arguments)})",
-            awaitPromise=True, returnByValue=True, userGesture=True,
+            awaitPromise=True, returnByValue=True,
         )
         assert "exceptionDetails" not in reply, reply
         return reply["result"].get("value")

@@ -1,0 +1,54 @@
+#!/usr/bin/env python3
+"""Taps on the built site, and counts the notes that the browser plays to their end.
+
+A browser holds sound back until it has had a gesture, which page tests can't see.
+"""
+import sys
+
+sys.dont_write_bytecode = True
+from support.chromium import wait_until
+from support.site import click, middle_of, open_link, press, run_in_chromium
+
+COUNT_NOTES = """() => {
+  window.notes = { begun: 0, played: 0 };
+  const start = OscillatorNode.prototype.start;
+  OscillatorNode.prototype.start = function (time) {
+    notes.begun += 1;
+    this.addEventListener("ended", () => notes.played += 1);
+    start.call(this, time);
+  };
+}"""
+
+
+def touch(browser, selector):
+    browser.send("Input.dispatchTouchEvent", type="touchStart", touchPoints=[middle_of(browser, selector)])
+    browser.send("Input.dispatchTouchEvent", type="touchEnd", touchPoints=[])
+
+
+def expect_notes(browser, count):
+    wait_until(lambda: browser.call("() => notes") == {"begun": count, "played": count}, seconds=20)
+
+
+def check(browser, _):
+    open_link(browser, "__-138.-238.138.-238_5.1", showing="of 5", pixels_to_a_unit=1)
+    browser.call(COUNT_NOTES)
+
+    # The finger goes first, since it doesn't count as a gesture until it's lifted.
+    touch(browser, ".pad-both")
+    expect_notes(browser, 2)
+
+    click(browser, ".transport .ghost")
+    click(browser, ".transport .play")
+    expect_notes(browser, 4)
+
+    click(browser, "[aria-label=Mute]")
+    press(browser, "f")
+    wait_until(lambda: browser.call("() => location.hash.startsWith('#0__')"))
+    expect_notes(browser, 4)
+
+    click(browser, "[aria-label=Unmute]")
+    press(browser, "j")
+    expect_notes(browser, 5)
+
+
+run_in_chromium(check)
