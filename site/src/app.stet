@@ -11,6 +11,7 @@ import ./controls/transport { Transport }
 import ./keys
 import ./playback
 import ./sheet/sheet { Sheet }
+import ./sound
 import ./studio
 
 view Page() {
@@ -18,7 +19,10 @@ view Page() {
     class="dark"
     on.keydown={keys.press(event)}
     on.keyup={studio.let_go()}
-    on.pointerup={studio.let_go()}
+    on.pointerup={
+      studio.let_go()
+      sound.resume()
+    }
     on.pointercancel={studio.let_go()}
   >
     <header>

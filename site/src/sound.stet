@@ -15,6 +15,14 @@ pub fn wake() {
   if @audio is none and window.supports("AudioContext") { @audio = AudioContext() }
 }
 
+// A finger's press doesn't count until it's lifted, so its first note has to be let out then.
+pub action resume() {
+  restart if running
+
+  context = @audio else return
+  await context.resume() catch _ { return }
+}
+
 pub fn toggle() {
   @is_muted = not @is_muted
   wake()
