@@ -78,3 +78,11 @@ test "a finger that rests on one beat doesn't hand it to the finger that drags a
   tab.finger_move(lane, 2.0 * second, 10.0)
   expect rhythms_on(tab) == ["0.00 s", "2.00, 4.00 s"]
 }
+
+test "the keyboard can add a beat, and go straight on to nudge it" {
+  tab = open_tab("/")
+  expect tab.is_visible("Add a beat to the call")
+  tab.press_in("Add a beat to the call", "enter")
+  tab.press("right")
+  expect rhythms_on(tab) == ["0.00, 0.30, 0.60, 0.90, 1.20, 1.51 s", answer]
+}
