@@ -1,5 +1,6 @@
 import test_tabs { BrowserTab, css, open_tab, wait }
 import ../helpers { rhythms_on }
+import ../pond { Voice }
 
 with test_tabs
 
@@ -85,4 +86,41 @@ test "the keyboard can add a beat, and go straight on to nudge it" {
   tab.press_in("Add a beat to the call", "enter")
   tab.press("right")
   expect rhythms_on(tab) == ["0.00, 0.30, 0.60, 0.90, 1.20, 1.51 s", answer]
+}
+
+// Times in tenths of a second, which is how far Shift and an arrow key move a beat.
+type Tenth = Int where 0 <= it <= 50
+type Tenths = List<Tenth> where it.size <= 8
+
+fn in_order(tenths: Tenths) -> List<Int> {
+  List
+    .filled_by(51, tenth => tenth)
+    .filter(tenth => tenths.any(it => it == tenth))
+    .map(tenth => tenth * 100)
+}
+
+fn time_of(tab: BrowserTab, pin: Str) -> Int {
+  tab.attribute(pin, "aria-valuenow")?.to_int() else panic("{pin} has no time")
+}
+
+test "keys alone turn any rhythm into any other" (voice: Voice, from: Tenths, to: Tenths) {
+  set_time_limit(120s)
+  (start, goal) = (in_order(from), in_order(to))
+  beats = start.map(beat => "{beat}").join(".")
+  tab = open_tab("/#{if voice == :call { "{beats}_" } else { "_{beats}" }}_-138.-238.138.-238_5.1")
+  for _ in goal.size..start.size { tab.press_in("{voice.label} beat 1", "delete") }
+  for _ in start.size..goal.size { tab.press_in("Add a beat to the {voice.name}", "enter") }
+  expect tab.count(css(".pin")) == goal.size
+
+  // A beat can't pass its neighbor, so the ones that move left go first, from the left.
+  for index, beat in goal {
+    pin = "{voice.label} beat {index + 1}"
+    for _ in beat..time_of(tab, pin) by 100 { tab.press_in(pin, "shift+left") }
+  }
+
+  for index, beat in reverse goal {
+    pin = "{voice.label} beat {index + 1}"
+    for _ in time_of(tab, pin)..beat by 100 { tab.press_in(pin, "shift+right") }
+    expect time_of(tab, pin) == beat
+  }
 }
