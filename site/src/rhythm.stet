@@ -42,6 +42,17 @@ pub fn Rhythm.add(edit self, beat: Beat) -> Int? {
   index
 }
 
+// Adds a beat on the first free half second after the last beat, going round the bar if it has to.
+pub fn Rhythm.add_next(edit self) -> Int? {
+  last = @beats.last() else 0
+  half_seconds = List.filled_by(bar_length / 500 + 1, step => Beat(step * 500))
+  for beat in half_seconds.sorted_by(time => time < last) {
+    if @add(beat) is some(index) { return index }
+  }
+
+  none
+}
+
 pub fn Rhythm.remove(edit self, index: Int) {
   require 0 <= index < @beats.size
   claim @beats == old @beats[..index] + old @beats[index + 1..]

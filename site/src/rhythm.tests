@@ -25,3 +25,16 @@ test "a rhythm slides as a whole, until its last beat reaches the end of the bar
   beats.start_at(4900)
   expect beats == rhythm([4000, 4300, 5000])
 }
+
+test "the next beat follows the last, and then starts again from the top of the bar" {
+  var beats = rhythm([0, 4450])
+  expect beats.add_next() == 2 and beats.add_next() == 1
+  expect beats == rhythm([0, 500, 4450, 5000])
+}
+
+test "there's room for a next beat until a rhythm is full" (taps: [Beat]) {
+  var beats = Rhythm()
+  for beat in taps { _ = beats.add(beat) }
+  for _ in beats.beats.size..8 { expect beats.add_next() is not none }
+  expect beats.add_next() is none
+}

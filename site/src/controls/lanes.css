@@ -1,9 +1,8 @@
 .lanes {
   --lane-height: 2.6rem;
   display: grid;
-  grid-template-columns: 4.2rem minmax(0, 1fr);
+  grid-template-columns: 4.2rem minmax(0, 1fr) auto;
   align-items: center;
-  padding-right: 0.6rem;
   font: 0.72rem var(--lettering);
   user-select: none;
 }
@@ -11,6 +10,7 @@
 .voice-call { color: var(--call) }
 .voice-answer { color: var(--answer) }
 .name { letter-spacing: 0.1em; text-transform: uppercase }
+.add { margin-left: 0.5rem }
 
 .lane {
   position: relative;

@@ -1,4 +1,5 @@
 // Both rhythms on a ruler, where their beats can be nudged, added and removed.
+import icons { Icon }
 import widgets/toasts
 import ../playback
 import ../pond { Voice }
@@ -86,6 +87,7 @@ view Lane(voice: Voice) {
     }
     for index, beat in @beats key index {
       <Slider
+        id="pin-{voice.name}-{index}"
         class="pin"
         aria-label="{voice.label} beat {index + 1}"
         time={beat}
@@ -96,6 +98,15 @@ view Lane(voice: Voice) {
       />
     }
   </div>
+  <button
+    class="ghost small icon add"
+    aria-label="Add a beat to the {voice.name}"
+    data-tip="Add a beat"
+    disabled={@beats.size == most_beats}
+    on.click={add_next(voice)}
+  >
+    <Icon name={icons.plus}/>
+  </button>
 }
 
 view Slider(time: Int, on.step: Int, ...div) {
@@ -134,6 +145,13 @@ fn move(voice: Voice, handle: Handle, time: Int) {
       :pin(index) => if index < held.beats.size { held.nudge(index, time) }
       :tie => held.start_at(time.clamp(0, bar_length))
     }
+  })
+}
+
+// The new beat takes the focus, so that the arrow keys can put it in its place.
+fn add_next(voice: Voice) {
+  studio.revise((edit it) => {
+    if it.rhythm(voice).add_next() is some(index) { Window.focus("pin-{voice.name}-{index}") }
   })
 }
 
