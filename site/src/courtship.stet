@@ -31,9 +31,18 @@ pub fn Courtship.snap(self, voice: Voice, time: F64) -> Int {
     if time.is_near(F64(beat), 35.0) { result == beat }
   }
 
+  // No tap is moved by more than that, and one that's by itself is only rounded.
+  claim if time.abs() <= 1e9 {
+    time.is_near(
+      F64(result),
+      if @rhythm(voice.partner()).beats.any(beat => beat == result) { 35.0 } else { 5.001 },
+    )
+  }
+
   together =
     @rhythm(voice.partner()).beats.first_where(beat => time.is_near(F64(beat), same_instant))
-  together else ((time / 10.0).round() * 10.0).to_int_clamped()
+  hundredths = (time / 10.0).round().to_int_clamped(-1_000_000_000, 1_000_000_000)
+  together else (hundredths * 10)
 }
 
 // The time by which the bar has ended, and its last ripple has died away.

@@ -21,6 +21,13 @@ pub fn Pose.toward(self, next: Pose, share: F64) -> Pose {
     next.scale - 1e-12 <= result.scale <= @scale + 1e-12
   }
 
+  // It leaves from one pose, and arrives at the next.
+  claim if [self, next].all(pose => 0.0 <= pose.scale <= 1.0 and 0.0 <= pose.degrees <= 1800.0) {
+    (share != 0.0 or result == self)
+      and (share != 1.0
+        or (result.scale.is_near(next.scale, 1e-9) and result.degrees.is_near(next.degrees, 1e-9)))
+  }
+
   Pose {
     scale: @scale + (next.scale - @scale) * share,
     degrees: @degrees + (next.degrees - @degrees) * share,

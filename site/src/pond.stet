@@ -56,6 +56,11 @@ pub fn Places.start(self, voice: Voice) -> Vec2<F64> {
 pub fn Places.move(edit self, voice: Voice, target: Vec2<F64>) {
   claim if voice == :call { @answer == old @answer } else { @call == old @call }
 
+  // In open water, it goes to the nearest whole place.
+  spec is_open =
+    target.length() <= 349.0 and (target - (old @start(voice.partner()))).length() >= 101.0
+  tested claim if is_open { (@start(voice) - target).length() < 0.71 }
+
   // Each limit has one unit to spare, for rounding.
   var point = target
   if point.length() > F64(farthest_start - 1) {

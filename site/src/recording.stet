@@ -23,6 +23,12 @@ pub fn hear(
   voice: Voice,
   time: F64,
 ) -> (Recording, Outcome) {
+  // Only a tap that `would_wipe` warns of can lose a beat, of either strider.
+  claim if not would_wipe(open, old courtship, voice, time) {
+    (every beat in old courtship.call.beats { courtship.call.beats.has(beat) })
+      and (every beat in old courtship.answer.beats { courtship.answer.beats.has(beat) })
+  }
+
   if open is some(present) and present.takes(courtship, voice, time) {
     var recording = copy present
     is_kept = recording.tap(edit courtship, voice, time)
@@ -54,20 +60,29 @@ fn Recording.begin(edit courtship: Courtship, voice: Voice, time: F64) -> Record
     courtship.rhythm(voice.partner()).is_silent()
   }
 
-  var first_beat = 0
+  // The tap is always kept. A reply always meets a ripple, and anything else starts the bar.
+  claim courtship.rhythm(voice).beats is [beat]
+    and if courtship.rhythm(voice.partner()).beats.last() is some(last) {
+      (beat - last).abs() < courtship.places.gap()
+    } else {
+      beat == 0
+    }
+
+  var first_beat: Beat = 0
   if courtship.waits_for(voice) {
     first_beat = late_reply_to(courtship.rhythm(voice.partner()))
   } else {
     courtship.silence()
   }
 
-  var recording = Recording { bar_began: time - F64(first_beat), last_tap: time }
-  _ = recording.tap(edit courtship, voice, time)
-  recording
+  _ = courtship.rhythm(voice).add(first_beat)
+  Recording { bar_began: time - F64(first_beat), last_tap: time }
 }
 
 // The partner couldn't join in just beside a beat of its own, so the reply falls on such a beat.
 fn late_reply_to(rhythm: Rhythm) -> Beat {
+  claim every beat in rhythm.beats { beat == result or (beat - result).abs() >= shortest_rest }
+
   due = min((rhythm.beats.last() else 0) + breath, latest_reply)
   rhythm.beats.first_where(beat => (beat - due).abs() < shortest_rest) else due
 }
@@ -101,6 +116,14 @@ fn Recording.tap(edit self, edit courtship: Courtship, voice: Voice, time: F64) 
   claim every beat in before { courtship.rhythm(voice).beats.has(beat) }
   claim courtship.rhythm(voice.partner()) == (old courtship).rhythm(voice.partner())
   claim courtship.places == old courtship.places and courtship.dance == old courtship.dance
+
+  // It's kept just if it's inside the bar, and its strider has room for it.
+  spec snapped = (old courtship).snap(voice, old @elapsed(time))
+  spec has_room = before.size < 8 and every beat in before { (beat - snapped).abs() >= 80 }
+  claim result == (0 <= snapped <= 5000 and has_room)
+  claim if result {
+    any beat in courtship.rhythm(voice).beats { beat == snapped }
+  }
 
   // A tap that's kept, and is within 35 ms of a beat of the partner's, falls on that very beat.
   claim every beat in courtship.rhythm(voice.partner()).beats {

@@ -67,6 +67,15 @@ pub fn Rhythm.nudge(edit self, index: Int, time: Int) {
   claim every other in 0..@beats.size { other == index or @beats[other] == old @beats[other] }
   claim min(time, old @beats[index]) <= @beats[index] <= max(time, old @beats[index])
 
+  // It stops short only against a neighbor or an end of the bar.
+  claim if @beats[index] < time {
+    @beats[index] == bar_length or @beats.get(index + 1) == @beats[index] + shortest_rest
+  }
+
+  claim if @beats[index] > time {
+    @beats[index] == 0 or @beats.get(index - 1) == @beats[index] - shortest_rest
+  }
+
   earliest = if index == 0 { 0 } else { @beats[index - 1] + shortest_rest }
   latest = if index == @beats.size - 1 { bar_length } else { @beats[index + 1] - shortest_rest }
   @beats[index] = time.clamp(earliest, latest)
@@ -76,6 +85,7 @@ pub fn Rhythm.nudge(edit self, index: Int, time: Int) {
 pub fn Rhythm.start_at(edit self, time: Beat) {
   claim @beats.size == old @beats.size
   claim every i in 0..@beats.size { @beats[i] - @beats[0] == old @beats[i] - old @beats[0] }
+  claim @is_silent() or @beats[0] == time or (@beats[0] < time and @beats.last() == bar_length)
 
   if @is_silent() { return }
   shift = min(time - @beats[0], bar_length - @beats[@beats.size - 1])

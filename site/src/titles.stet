@@ -9,7 +9,7 @@ pub fn tidy(typed: Str) -> Text {
     letter >= ' ' and letter != '\u{fffe}' and letter != '\u{ffff}'
   }
 
-  claim result.char_count() <= 30
+  claim result.char_count() <= 30 and not result.is_blank()
 
   var title = ""
   for letter in typed.trim().chars {
