@@ -23,6 +23,13 @@ pub fn hear(
   voice: Voice,
   time: F64,
 ) -> (Recording, Outcome) {
+  // Only an open recording drops a tap, and then nothing changes.
+  claim if result.1 == :dropped {
+    open is not none and identical(courtship, old courtship)
+  } else {
+    not courtship.rhythm(voice).is_silent()
+  }
+
   // Only a tap that `would_wipe` warns of can lose a beat, of either strider.
   claim if not would_wipe(open, old courtship, voice, time) {
     (every beat in old courtship.call.beats { courtship.call.beats.has(beat) })
