@@ -35,6 +35,9 @@ def open_link(browser, link, showing, pixels_to_a_unit=3):
         width=1800, height=1232, deviceScaleFactor=pixels_to_a_unit, mobile=False,
     )
     browser.send("Page.navigate", url="about:blank")
+
+    # Chromium may never answer a navigation that's asked for before the last one is over.
+    wait_until(lambda: browser.call("() => document.URL == 'about:blank' && document.readyState == 'complete'"))
     browser.send("Page.navigate", url=serve(os.environ["SITE"]) + "#" + link)
     wait_until(lambda: browser.call("text => document.body?.textContent.includes(text)", showing))
 
