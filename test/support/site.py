@@ -58,6 +58,11 @@ def press(browser, key):
         browser.send("Input.dispatchKeyEvent", type=kind, key=key)
 
 
+def rhythms_on(browser):
+    """The call and the answer, as the title block gives them."""
+    return browser.call("() => [...document.querySelectorAll('.times')].map(it => it.textContent)")
+
+
 def photograph_sheet(browser):
     box = browser.call("() => document.querySelector('#sheet').getBoundingClientRect().toJSON()")
     clip = {key: box[key] for key in ("x", "y", "width", "height")}
