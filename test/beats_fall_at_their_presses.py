@@ -7,7 +7,7 @@ import sys
 import time
 
 sys.dont_write_bytecode = True
-from support.site import click, open_link, rhythms_on, run_in_chromium
+from support.site import click, middle_of, open_link, rhythms_on, run_in_chromium
 
 
 def open_finished_rosette(browser):
@@ -18,18 +18,30 @@ def open_finished_rosette(browser):
     browser.send("Emulation.setCPUThrottlingRate", rate=4)
 
 
-def strike(browser, key, at):
-    for kind in "keyDown", "keyUp":
-        browser.send("Input.dispatchKeyEvent", type=kind, key=key, timestamp=at)
+def strike(browser, way, at):
+    """Presses a key, or else clicks or touches what a selector names."""
+    match way.split(" on "):
+        case ["mouse", selector]:
+            mouse = {"button": "left", "clickCount": 1, **middle_of(browser, selector)}
+            for kind in "mousePressed", "mouseReleased":
+                browser.send("Input.dispatchMouseEvent", type=kind, timestamp=at, **mouse)
+        case ["finger", selector]:
+            for kind, points in ("touchStart", [middle_of(browser, selector)]), ("touchEnd", []):
+                browser.send("Input.dispatchTouchEvent", type=kind, timestamp=at, touchPoints=points)
+        case [key]:
+            text = "\r" if key == "Enter" else key
+            browser.send("Input.dispatchKeyEvent", type="keyDown", key=key, text=text, timestamp=at)
+            browser.send("Input.dispatchKeyEvent", type="keyUp", key=key, timestamp=at)
 
 
-def expect_rhythms(browser, taps, rhythms):
+def expect_rhythms(browser, taps, rhythms, delays=None):
     """Each tap is stamped with its time, as a keyboard's is, whenever the page gets to it."""
     start = time.time()
-    for key, seconds in taps:
-        time.sleep(max(0, start + seconds - time.time()))
-        strike(browser, key, start + seconds)
-    assert rhythms_on(browser) == rhythms, (taps, rhythms_on(browser))
+    for index, (way, seconds) in enumerate(taps):
+        delay = delays[index] if delays else 0
+        time.sleep(max(0, start + seconds + delay - time.time()))
+        strike(browser, way, start + seconds)
+    assert rhythms_on(browser) == rhythms, (taps, delays, rhythms_on(browser))
 
 
 def expect_straight_line_midway(browser):
@@ -41,7 +53,7 @@ def expect_straight_line_midway(browser):
     assert len(points) > 1 and all(float(along) == 0 for along, _ in points), path
 
 
-def check(browser, _):
+def check_the_opening_page(browser):
     for first, second in "fj", "jf":
         open_finished_rosette(browser)
         expect_rhythms(browser, [(first, 0), (second, 0)], ["0.00 s", "0.00 s"])
@@ -50,6 +62,36 @@ def check(browser, _):
     open_finished_rosette(browser)
     even = [("f", 0), ("f", 0.3), ("f", 0.6), ("j", 0.9), ("j", 1.2)]
     expect_rhythms(browser, even, ["0.00, 0.30, 0.60 s", "0.90, 1.20 s"])
+
+
+def open_blank_pond(browser, focus):
+    open_link(browser, "__-138.-238.138.-238_5.1", showing="of 5", pixels_to_a_unit=1)
+    if focus:
+        browser.call("it => document.querySelector(it).focus()", focus)
+
+
+def check_every_way_and_delay(browser):
+    keys = [("f", focus) for focus in (None, ".lanes", "[aria-label=Petals]", ".start", ".pad-answer")]
+    pad_keys = [("Enter", ".pad-call"), (" ", ".pad-call")]
+    pointers = [
+        (f"{pointer} on {target}", None)
+        for pointer in ("mouse", "finger")
+        for target in (".pad-call", ".body.voice-call", ".start.voice-call")
+    ]
+    for way, focus in keys + pad_keys + pointers:
+        open_blank_pond(browser, focus)
+        taps = [(way, 0), ("j", 0.02), (way, 0.2), ("j", 0.3)]
+        expect_rhythms(browser, taps, ["0.00, 0.20 s", "0.00, 0.30 s"], delays=[0.2, 0.5, 0.4, 0.3])
+
+    # These were made inside the bar, and reach the page after it has stopped listening.
+    open_blank_pond(browser, ".pad-answer")
+    taps = [("f", 0), ("j", 0.5), ("f", 1), ("j", 1.2)]
+    expect_rhythms(browser, taps, ["0.00, 1.00 s", "0.50, 1.20 s"], delays=[0, 0, 7, 7])
+
+
+def check(browser, _):
+    check_every_way_and_delay(browser)
+    check_the_opening_page(browser)
 
 
 run_in_chromium(check)

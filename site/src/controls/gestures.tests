@@ -139,3 +139,15 @@ test "a click on a strider or its mark taps for a silent one, and never loses a 
     }
   }
 }
+
+test "a strider's beat falls at its press, even if it's held until the recording has closed" {
+  (earlier, answer) = each(("f", "2.00 s"), ("b", "0.00, 2.00 s"))
+  tab = open_still("_")
+  tab.set_frame_rate(4)
+  tab.press(earlier)
+  wait(2s)
+  touch(tab, middle_of(tab, css(".start.voice-answer")), 1)
+  wait(6s)
+  tab.finger_up()
+  expect rhythms_on(tab) == ["0.00 s", answer]
+}
