@@ -1,4 +1,5 @@
 // The keyboard's shortcuts.
+import browser
 import widgets/shortcuts { Command }
 import ./controls/pads { Pad }
 import ./studio
@@ -15,10 +16,31 @@ const commands: List<Command<Action>> = [
 
 var listener = shortcuts.Listener()
 
+// When nothing has the focus, the page's handler gets a copy of the browser's event, stamped with
+// the time of the copying. Both pass the window, the copy while the original is still on its way.
+var original: KeyboardEvent? = none
+var copied_at: F64? = none
+
+task watch_window { window.on_keydown(event => note_passing(event), capture: true) }
+
+fn note_passing(event: KeyboardEvent) {
+  if @original?.current_target is not none {
+    @copied_at = event.time_stamp
+  } else {
+    @original = event
+  }
+}
+
+// A copy is known by its stamp. So a page test, whose handlers have their own clock, keeps to that.
+fn went_down_at(event: KeyEvent) -> F64 {
+  if @copied_at == event.time_stamp and @original is some(original) { return original.time_stamp }
+  event.time_stamp
+}
+
 pub fn press(event: KeyEvent) {
   action = @listener.press(event, commands) else return
   match action {
-    :strike(pad) => if not event.repeat { pads.strike(pad, event.time_stamp) }
+    :strike(pad) => if not event.repeat { pads.strike(pad, went_down_at(event)) }
     :undo => studio.go_back()
     :redo => studio.go_forward()
   }
