@@ -18,6 +18,9 @@ type Motion = still | lingering(left: F64) | playing(speed: F64) | listening(Rec
 var clock = 0.0
 var motion = Motion.still
 
+// The recording that has run its course, until the sheet moves on to something else.
+var lapsed: Recording? = none
+
 pub live timeline = Timeline(studio.courtship)
 pub live time = Size(@clock.to_int_clamped(0, @timeline.end()))
 pub live instant = @timeline.at(@time)
@@ -32,6 +35,7 @@ pub fn finish() { seek(@timeline.end()) }
 pub fn seek(to: Int) {
   @clock = F64(to)
   @motion = :still
+  @lapsed = none
 }
 
 pub fn play() {
@@ -40,7 +44,17 @@ pub fn play() {
 }
 
 pub fn unfold_soon() { @motion = :lingering(linger) }
-pub fn unfold() { play_unasked(0.0, brisk) }
+
+pub fn unfold() {
+  play_unasked(0.0, brisk)
+  @lapsed = none
+}
+
+// The recording that was open when a tap was made, which may be long before the page hears of it.
+pub fn recording_at(time: F64) -> Recording? {
+  if @recording is none and @lapsed is some(ended) and not ended.is_closed(time) { return ended }
+  @recording
+}
 
 pub fn start_listening(begun: Recording, now: F64) {
   @clock = begun.elapsed(now)
@@ -82,7 +96,10 @@ fn tick(frame: F64, elapsed: F64) {
     :lingering(left) => if left > elapsed { @motion = :lingering(left - elapsed) } else { unfold() }
     :listening(open) => {
       @clock = open.elapsed(frame)
-      if open.is_closed(frame) { play_unasked(F64(@time), 1.0) }
+      if open.is_closed(frame) {
+        play_unasked(F64(@time), 1.0)
+        @lapsed = open
+      }
     }
     :playing(speed) => {
       step = elapsed * speed * @timeline.pace(@time)

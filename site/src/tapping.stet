@@ -30,7 +30,8 @@ fn settle(time: F64) {
     oldest = @undecided.remove(0)
 
     // A strider can be tapped like its pad, except where a fumbled drag would then wipe out beats.
-    if not recording.would_wipe(playback.recording, studio.courtship, oldest.voice, oldest.time) {
+    open = playback.recording_at(oldest.time)
+    if not recording.would_wipe(open, studio.courtship, oldest.voice, oldest.time) {
       record(oldest.voice, oldest.time)
     }
   }
@@ -43,7 +44,7 @@ pub fn tap(voice: Voice, time: F64) {
 
 fn record(voice: Voice, time: F64) {
   var courtship = copy studio.courtship
-  (open, outcome) = recording.hear(playback.recording, edit courtship, voice, time)
+  (open, outcome) = recording.hear(playback.recording_at(time), edit courtship, voice, time)
   if outcome == :began {
     playback.start_listening(open, time)
     studio.step_to(courtship)
