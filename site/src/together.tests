@@ -1,0 +1,88 @@
+// Two taps at one instant are both kept, or neither is.
+import test_tabs { BrowserTab, css, open_tab, role, wait }
+import ./helpers { rhythms_on }
+
+with test_tabs
+
+const eight = "0.00, 0.30, 0.60, 0.90, 1.20, 1.50, 1.80, 2.10 s"
+
+fn open_cleared() -> BrowserTab {
+  tab = open_tab("/#0_900_-138.-200.138.-200_5.1")
+  tab.set_frame_rate(4)
+  tab.click("Clear")
+  tab
+}
+
+// Presses a key at 0, at 0.3 s and so on, and then waits until `until` after the first.
+fn tap_evenly(tab: BrowserTab, key: Str, count: Int, until: Duration) {
+  for beat in 0..count {
+    if beat > 0 { wait(300ms) }
+    tab.press(key)
+  }
+
+  wait(until - 300ms * (count - 1))
+}
+
+fn says_neither(tab: BrowserTab) -> Bool { tab.has_text(role(:status), "Neither tap was kept") }
+
+test "Both is refused if one strider is full, and the recording goes on" {
+  (full, other, label) = each(("f", "j", "Call"), ("j", "f", "Answer"))
+  tab = open_cleared()
+  tap_evenly(tab, full, 8, 2500ms)
+  tab.press("b")
+  expect rhythms_on(tab) == if full == "f" { [eight, "silent"] } else { ["silent", eight] }
+  expect tab.count(css("#sheet .lace")) == 0
+  expect tab.texts(role(:status))
+    == ["Neither tap was kept: {label} already has 8 beats. Still listening…"]
+  wait(500ms)
+  tab.press(other)
+  expect rhythms_on(tab) == if full == "f" { [eight, "3.00 s"] } else { ["3.00 s", eight] }
+  expect not says_neither(tab)
+}
+
+test "F and J together are refused in either order, and one Undo takes back the recording" {
+  (first, second) = each(("j", "f"), ("f", "j"))
+  tab = open_cleared()
+  tap_evenly(tab, "f", 8, 2500ms)
+  tab.press(first)
+  wait(20ms)
+  tab.press(second)
+  expect rhythms_on(tab) == [eight, "silent"] and says_neither(tab)
+  tab.click("Undo")
+  expect rhythms_on(tab) == ["silent", "silent"] and not says_neither(tab)
+}
+
+test "a tap that's 100 ms after a full strider's is kept" {
+  tab = open_cleared()
+  tap_evenly(tab, "f", 8, 2500ms)
+  tab.press("f")
+  wait(100ms)
+  tab.press("j")
+  expect rhythms_on(tab) == [eight, "2.60 s"] and not says_neither(tab)
+}
+
+test "Both can be a strider's eighth beat" {
+  tab = open_cleared()
+  tap_evenly(tab, "f", 7, 2100ms)
+  tab.press("b")
+  expect rhythms_on(tab) == [eight, "2.10 s"] and not says_neither(tab)
+}
+
+test "Both just after a call joins it, is refused, or is a beat of its own" {
+  (lag, call, answer) = each(
+    (20ms, "0.00, 1.00 s", "0.50, 1.00 s"),
+    (60ms, "0.00, 1.00 s", "0.50 s"),
+    (80ms, "0.00, 1.00, 1.08 s", "0.50, 1.08 s"),
+  )
+  tab = open_cleared()
+  for key in ["f", "j"] {
+    tab.press(key)
+    wait(500ms)
+  }
+
+  tab.press("f")
+  wait(lag)
+  tab.press("b")
+  expect rhythms_on(tab) == [call, answer]
+  expect tab.has_text(role(:status), "Neither tap was kept: Call needs 80 ms") == (lag == 60ms)
+}
