@@ -85,3 +85,35 @@ fn expect_together(open: Recording?, before: Courtship, first: Voice, time: F64,
 fn shared_beats(courtship: Courtship) -> Int {
   courtship.call.beats.count(beat => courtship.answer.beats.has(beat))
 }
+
+// The rests are mostly short, so that a strider is often full, or has only just tapped.
+type ShortRest = Int where 0 <= it <= 700
+type BusyTaps = List<(Voice, ShortRest)> where it.size <= 18
+
+test "two taps at one instant share a beat or change nothing, whenever they come" (
+  earlier: BusyTaps,
+) {
+  var courtship = courtship_of([], []), now = 1000.0
+  var open: Recording? = none
+  for (voice, rest) in earlier {
+    now += F64(rest)
+    open = hear(open, edit courtship, voice, now).0
+  }
+
+  for delay in 36..7000 by 9 {
+    for first in Voice.all {
+      for lag in [0.0, 35.0] {
+        expect_both_or_neither(open, courtship, first, now + F64(delay), lag)
+      }
+    }
+  }
+}
+
+fn expect_both_or_neither(open: Recording?, before: Courtship, first: Voice, time: F64, lag: F64) {
+  var after = copy before
+  (between, _) = hear(open, edit after, first, time)
+  _ = hear(between, edit after, first.partner(), time + lag)
+  expect after == before
+    or shared_beats(after) > shared_beats(before)
+    or after == courtship_of([0], [0])
+}

@@ -1,5 +1,5 @@
 // The rules that hold for every control that's dragged or tapped.
-import test_tabs { BrowserTab, css, open_tab, wait }
+import test_tabs { BrowserTab, css, open_tab, role, wait }
 import ../helpers { rhythms_on }
 
 with test_tabs
@@ -62,13 +62,13 @@ test "two fingers on any two handles drag them just as they would in turn" {
 
 type Way = finger(on: Text) | key(Text)
 
-fn press(tab: BrowserTab, way: Way, finger: Int) {
+fn press(tab: BrowserTab, way: Way, finger: Int, pause: Duration = 200ms) {
   match way {
     :finger(on) => touch(tab, middle_of(tab, css(on)), finger)
     :key(name) => tab.key_down(name)
   }
 
-  wait(200ms)
+  wait(pause)
 }
 
 fn lift(tab: BrowserTab, way: Way, finger: Int) {
@@ -150,4 +150,40 @@ test "a strider's beat falls at its press, even if it's held until the recording
   wait(6s)
   tab.finger_up()
   expect rhythms_on(tab) == ["0.00 s", answer]
+}
+
+fn way_to_tap(kind: Str, voice: Str) -> Way {
+  match kind {
+    "key" => :key(if voice == "call" { "f" } else { "j" })
+    "pad" => :finger(".pad-{voice}")
+    else => :finger(".start.voice-{voice}")
+  }
+}
+
+fn has_shared_beat(rhythms: [Text]) -> Bool {
+  times = rhythms.map(rhythm => rhythm.replace(" s", "").replace(" ", ""))
+  times[0].split(',').list().any(time => time != "silent" and times[1].split(',').list().has(time))
+}
+
+test "however two taps are made together, they share a beat, or the page says neither was kept" {
+  set_time_limit(120s)
+  tab = open_still(each("0_900", "0.300_", "_0.300.600.900.1200.1500.1800.2100"))
+  tab.set_frame_rate(4)
+  before = rhythms_on(tab)
+  kinds = each(["key", "pad"], ["strider", "key"], ["pad", "strider"], ["strider", "strider"])
+  for voices in [["call", "answer"], ["answer", "call"]] {
+    ways = [0, 1].map(index => way_to_tap(kinds[index], voices[index]))
+    for index, way in ways { press(tab, way, index + 1, pause: 30ms) }
+    for index, way in reverse ways { lift(tab, way, index + 1) }
+    is_refused = tab.has_text(role(:status), "Neither tap was kept")
+    expect has_shared_beat(rhythms_on(tab)) != is_refused
+    expect (rhythms_on(tab) == before) == is_refused
+
+    // A pair is one step for Undo, or none. The step before it is the opening of the link.
+    if not is_refused { tab.click("Undo") }
+    expect rhythms_on(tab) == before
+    tab.click("Undo")
+    expect tab.is_disabled("Undo")
+    tab.click("Redo")
+  }
 }
