@@ -1,7 +1,8 @@
 // A sentence about what's happening on the pond, and what to do next.
 import ./courtship { Courtship }
 import ./pond { Voice }
-import ./rhythm { most_beats }
+import ./recording { Refusal }
+import ./rhythm { most_beats, shortest_rest }
 
 const wait_first = "Wait a moment before you tap again."
 
@@ -37,4 +38,30 @@ pub fn afterward(courtship: Courtship, is_closing: Bool, is_over: Bool) -> Text 
   } else {
     "They're courting. For a new one, tap a few beats on Call, then Answer."
   }
+}
+
+pub fn after_refusal(
+  why: Refusal,
+  courtship: Courtship,
+  is_listening: Bool,
+  is_open: Bool,
+) -> Text {
+  reason = match why {
+    :full(voice) => "{voice.label} already has {most_beats} beats."
+    :too_soon(voice) => "{voice.label} needs {shortest_rest} ms between beats."
+    :missed_bar => "the five seconds were up."
+    :would_wipe => "they'd wipe out the rhythms. Press Clear, or use the pads."
+  }
+
+  next = if is_listening {
+    " Still listening…"
+  } else if Voice.all.first_where(voice => courtship.waits_for(voice)) is some(voice) {
+    " You can still tap {voice.label}."
+  } else if is_open {
+    " {wait_first}"
+  } else {
+    ""
+  }
+
+  "Neither tap was kept: {reason}{next}"
 }

@@ -21,7 +21,9 @@ var listener = shortcuts.Listener()
 var original: KeyboardEvent? = none
 var copied_at: F64? = none
 
-task watch_window { window.on_keydown(event => note_passing(event), capture: true) }
+task watch_window {
+  window.on_keydown(event => note_passing(event), capture: true)
+}
 
 fn note_passing(event: KeyboardEvent) {
   if @original?.current_target is not none {

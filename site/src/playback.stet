@@ -52,8 +52,8 @@ pub fn unfold() {
 
 // The recording that was open when a tap was made, which may be long before the page hears of it.
 pub fn recording_at(time: F64) -> Recording? {
-  if @recording is none and @lapsed is some(ended) and not ended.is_closed(time) { return ended }
-  @recording
+  latest = try (if @recording is none { @lapsed } else { @recording })
+  if latest.is_closed(time) { none } else { latest }
 }
 
 pub fn start_listening(begun: Recording, now: F64) {

@@ -16,6 +16,9 @@ pub type Recording { bar_began: F64, last_tap: F64 }
 // A tap begins a new bar, adds a beat to the present one, or finds no room in it.
 pub type Outcome = began | added | dropped
 
+// Why two taps at one instant can't both be kept.
+pub type Refusal = full(Voice) | too_soon(Voice) | missed_bar | would_wipe
+
 // Takes any tap, and returns the recording that's open afterward.
 pub fn hear(
   open: Recording?,
@@ -42,14 +45,89 @@ pub fn hear(
     return (recording, if is_kept { :added } else { :dropped })
   }
 
-  var begun = Recording.begin(edit courtship, voice, time)
+  (Recording.begin(edit courtship, voice, time), :began)
+}
 
-  // If the partner tapped at this same instant, and missed the old bar, it joins the new one.
-  if open is some(ended) and ended.just_missed_a_tap(time) {
-    _ = begun.tap(edit courtship, voice.partner(), time)
+// Takes a tap of each strider at one instant, and either keeps both or changes nothing.
+pub fn hear_both(open: Recording?, edit courtship: Courtship, time: F64) -> (Recording, Outcome) {
+  claim if fails { identical(courtship, old courtship) }
+
+  // Neither strider gets a beat that the other lacks, which would draw only curves.
+  claim every beat in courtship.call.beats {
+    old courtship.call.beats.has(beat) or courtship.answer.beats.has(beat)
   }
 
+  claim every beat in courtship.answer.beats {
+    old courtship.answer.beats.has(beat) or courtship.call.beats.has(beat)
+  }
+
+  // They then share a beat, which is at this instant unless it begins a bar.
+  claim if succeeds {
+    any beat in courtship.call.beats {
+      courtship.answer.beats.has(beat)
+        and (result.1 == :began
+          or (open is some(present)
+            and beat == beat_for_both(old courtship, present.elapsed(time))))
+    }
+  }
+
+  // A new courtship is never refused, and nothing else loses a beat.
+  claim if would_wipe(open, old courtship, leader(old courtship), time) {
+    succeeds and courtship.call.beats == [0] and courtship.answer.beats == [0]
+  } else {
+    (every beat in old courtship.call.beats { courtship.call.beats.has(beat) })
+      and (every beat in old courtship.answer.beats { courtship.answer.beats.has(beat) })
+  }
+
+  voice = leader(courtship)
+  if open is some(present) and present.takes(courtship, voice, time) {
+    beat = Beat.of(beat_for_both(courtship, present.elapsed(time))) else fail Refusal.missed_bar
+    share(edit courtship, beat)
+    return (present.held_open(time), :added)
+  }
+
+  var renewed = copy courtship
+  begun = Recording.begin(edit renewed, voice, time)
+  share(edit renewed, renewed.rhythm(voice).beats[0])
+  courtship = renewed
   (begun, :began)
+}
+
+// Of two taps together, that of a strider that owes a reply decides which bar they go in.
+pub fn leader(courtship: Courtship) -> Voice {
+  if courtship.waits_for(:answer) { :answer } else { :call }
+}
+
+// Either strider's beat if there's one at about this time, or else the nearest hundredth.
+fn beat_for_both(courtship: Courtship, elapsed: F64) -> Int {
+  claim if elapsed.abs() <= 1e9 { elapsed.is_near(F64(result), 35.0) }
+
+  is_by_call = courtship.call.beats.any(beat => elapsed.is_near(F64(beat), same_instant))
+  courtship.snap(if is_by_call { :answer } else { :call }, elapsed)
+}
+
+// Gives this beat to each strider that hasn't got it, or to neither.
+fn share(edit courtship: Courtship, beat: Beat) {
+  claim succeeds == (can_have(old courtship.call, beat) and can_have(old courtship.answer, beat))
+  claim if fails { identical(courtship, old courtship) }
+  claim if succeeds {
+    courtship.call.beats.has(beat) and courtship.answer.beats.has(beat)
+  }
+
+  var shared = copy courtship
+  for voice in Voice.all {
+    edit rhythm = shared.rhythm(voice)
+    if not rhythm.beats.has(beat) and rhythm.add(beat) is none {
+      fail if rhythm.is_full() { Refusal.full(voice) } else { Refusal.too_soon(voice) }
+    }
+  }
+
+  courtship = shared
+}
+
+spec fn can_have(rhythm: Rhythm, beat: Beat) -> Bool {
+  rhythm.beats.has(beat)
+    or (rhythm.beats.size < 8 and every other in rhythm.beats { (other - beat).abs() >= 80 })
 }
 
 // Whether this tap would throw beats away, to start a new courtship.
@@ -94,16 +172,14 @@ fn late_reply_to(rhythm: Rhythm) -> Beat {
   rhythm.beats.first_where(beat => (beat - due).abs() < shortest_rest) else due
 }
 
-// A tap that's under 5 ms late is rounded to the end of the bar, and hasn't missed it.
-fn Recording.just_missed_a_tap(self, time: F64) -> Bool {
-  time.is_near(@last_tap, same_instant) and @elapsed(@last_tap) >= F64(bar_length + 5)
-}
-
 pub fn Recording.elapsed(self, time: F64) -> F64 { time - @bar_began }
 
 pub fn Recording.is_closed(self, time: F64) -> Bool {
   time > max(@last_tap, @bar_began + F64(bar_length)) + closing_silence
 }
+
+// Any tap breaks the silence that closes a recording, even one that isn't kept.
+pub fn Recording.held_open(self, time: F64) -> Recording { Recording { ..self, last_tap: time } }
 
 // Whether a tap belongs to this recording, or should begin another.
 fn Recording.takes(self, courtship: Courtship, voice: Voice, time: F64) -> Bool {

@@ -20,12 +20,26 @@ pub var is_dragging = false
 // A step goes into the history with its first real change, which may not be its first tap.
 var is_step_recorded = false
 
+// The history as it was before the latest change, if that change added a step to it.
+var earlier_history: History<Version>? = none
+
 // Changes the courtship as a part of the latest step.
 pub fn amend(changed: Courtship) {
   if changed == @courtship { return }
+  @earlier_history = if @is_step_recorded { none } else { @history }
   if not @is_step_recorded { @history.record(present()) }
   @is_step_recorded = true
   @courtship = changed
+}
+
+// Goes back to the courtship from before the latest change, and leaves nothing for Undo or Redo.
+pub fn retract(earlier: Courtship) {
+  if @earlier_history.take() is some(history) {
+    @history = history
+    @is_step_recorded = false
+  }
+
+  @courtship = earlier
 }
 
 // Changes the courtship as a step of its own.

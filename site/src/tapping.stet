@@ -1,7 +1,9 @@
 // What a tap does to the page.
+import ./courtship { Courtship }
+import ./pairing { Ear, Scene, Tap }
 import ./playback
 import ./pond { Voice }
-import ./recording
+import ./recording { Refusal }
 import ./sound
 import ./studio
 
@@ -9,6 +11,17 @@ data Press { pointer: Int, voice: Voice, time: F64 }
 
 // Presses on the striders, oldest first. Each may yet turn out to be a tap or a drag.
 var undecided = List<Press>()
+var ear = Ear()
+
+// Why the latest pair of taps was refused. It's shown for a while, or until the courtship changes.
+var refused: (Refusal, Courtship)? = none
+
+pub live refusal: Refusal? = if @refused is some((why, courtship))
+    and courtship == studio.courtship {
+  why
+} else {
+  none
+}
 
 pub fn press_strider(pointer: Int, voice: Voice, time: F64) {
   withdraw(pointer)
@@ -28,39 +41,58 @@ pub fn lift(pointer: Int) {
 fn settle(time: F64) {
   while @undecided.any(press => press.time <= time) {
     oldest = @undecided.remove(0)
+    record(Tap { voices: [oldest.voice], time: oldest.time, is_on_strider: true })
+  }
+}
 
-    // A strider can be tapped like its pad, except where a fumbled drag would then wipe out beats.
-    open = playback.recording_at(oldest.time)
-    if not recording.would_wipe(open, studio.courtship, oldest.voice, oldest.time) {
-      record(oldest.voice, oldest.time)
+pub fn tap(voices: [Voice], time: F64) {
+  settle(time)
+  record(Tap { voices, time })
+}
+
+fn record(heard: Tap) {
+  before = copy studio.courtship
+  var scene = Scene { open: playback.recording_at(heard.time), courtship: before }
+  (outcome, voices) = @ear.hear(edit scene, heard) catch why {
+    refuse(why, scene)
+    return
+  }
+
+  open = scene.open else return
+  if outcome == :began {
+    playback.start_listening(open, heard.time)
+    studio.step_to(scene.courtship)
+  } else {
+    playback.keep_listening(open)
+    studio.amend(scene.courtship)
+  }
+
+  for voice in voices {
+    rhythm = scene.courtship.rhythm(voice)
+    if outcome == :began or rhythm != before.rhythm(voice) {
+      sound.wake()
+      sound.play(voice, rhythm.beats.size - 1)
     }
   }
 }
 
-pub fn tap(voice: Voice, time: F64) {
-  settle(time)
-  record(voice, time)
-}
-
-fn record(voice: Voice, time: F64) {
-  var courtship = copy studio.courtship
-  (open, outcome) = recording.hear(playback.recording_at(time), edit courtship, voice, time)
-  if outcome == :began {
-    playback.start_listening(open, time)
-    studio.step_to(courtship)
-  } else {
+// The pair's first tap may have been kept, and may even have begun a recording.
+fn refuse(why: Refusal, scene: Scene) {
+  is_taken_back = scene.courtship != studio.courtship
+  if is_taken_back { studio.retract(scene.courtship) }
+  if scene.open is some(open) {
     playback.keep_listening(open)
-    if outcome == :dropped { return }
-    studio.amend(courtship)
+  } else if is_taken_back {
+    playback.finish()
   }
 
-  sound.wake()
-  sound.play(voice, courtship.rhythm(voice).beats.size - 1)
+  explain(why)
 }
 
-// A strider that owes a reply goes first, since its tap may move the bar.
-pub fn tap_both(time: F64) {
-  first = if studio.courtship.waits_for(:answer) { Voice.answer } else { Voice.call }
-  tap(first, time)
-  tap(first.partner(), time)
+action explain(why: Refusal) {
+  restart if running
+
+  @refused = (why, studio.courtship)
+  await sleep(5s)
+  @refused = none
 }

@@ -14,13 +14,15 @@ pub table Pad | label: Str | key: Str {
 
 pub fn strike(pad: Pad, time: F64) {
   match pad {
-    :call => tapping.tap(:call, time)
-    :both => tapping.tap_both(time)
-    :answer => tapping.tap(:answer, time)
+    :call => tapping.tap([:call], time)
+    :both => tapping.tap([:call, :answer], time)
+    :answer => tapping.tap([:answer], time)
   }
 }
 
 pub view Pads() {
+  live is_open = playback.recording is not none
+
   <div class="pads">
     for pad in Pad.all {
       // A beat falls when the pad goes down. A click with no count comes from Enter or a screen
@@ -39,10 +41,12 @@ pub view Pads() {
     }
   </div>
   <p role="status">
-    if playback.is_listening {
+    if tapping.refusal is some(why) {
+      {advice.after_refusal(why, studio.courtship, playback.is_listening, @is_open)}
+    } else if playback.is_listening {
       {advice.while_listening(studio.courtship)}
     } else {
-      {advice.afterward(studio.courtship, playback.recording is not none, playback.is_over)}
+      {advice.afterward(studio.courtship, @is_open, playback.is_over)}
     }
   </p>
 }
