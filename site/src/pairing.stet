@@ -19,16 +19,27 @@ pub fn Ear.new() -> Ear { Ear {} }
 
 // Returns what became of the tap, and which striders were heard. It fails only for a pair.
 pub fn Ear.hear(edit self, edit scene: Scene, tap: Tap) -> (Outcome, List<Voice>) fails Refusal {
+  // The second tap of a pair either leaves a shared beat, or takes back the first.
+  claim if old @recent is [first] and old @left == old scene and are_a_pair(first.tap, tap) {
+    if fails { scene.courtship == first.fallback.courtship } else { shares_a_beat(scene.courtship) }
+  }
+
+  // A tap with no other about is never refused, and waits for its partner.
+  claim if old @recent.is_empty() and tap.voices.size == 1 {
+    succeeds
+      and identical(@recent, [Heard { tap, fallback: old scene }])
+      and identical(@left, some(scene))
+  }
+
   // A tap from before some other change to the scene can't be taken back.
   is_unchanged = @left == scene
   @recent.retain(heard => is_unchanged and heard.tap.time.is_near(tap.time, same_instant))
   @recent.push(Heard { tap, fallback: scene })
 
-  voices = Voice.all.filter(voice => @recent.any(heard => heard.tap.voices.has(voice)))
-  if voices is [voice] {
+  if tap.voices is [voice] and not @recent.any(heard => heard.tap.voices.has(voice.partner())) {
     outcome = hear_alone(edit scene, voice, tap)
     @left = scene
-    return (outcome, voices)
+    return (outcome, [voice])
   }
 
   first = copy @recent[0]
@@ -41,7 +52,7 @@ pub fn Ear.hear(edit self, edit scene: Scene, tap: Tap) -> (Outcome, List<Voice>
   }
 
   @settle(scene)
-  (outcome, voices)
+  (outcome, [:call, :answer])
 }
 
 // What a pair has done stays done, even if one of its taps pairs with a later one.
@@ -68,4 +79,14 @@ fn hear_pair(edit scene: Scene, time: F64, is_on_striders: Bool) -> Outcome {
 
 fn Scene.would_wipe(self, voice: Voice, time: F64) -> Bool {
   recording.would_wipe(@open, @courtship, voice, time)
+}
+
+spec fn are_a_pair(first: Tap, second: Tap) -> Bool {
+  first.time.is_near(second.time, 35.0)
+    and (first.voices.has(:call) or second.voices.has(:call))
+    and (first.voices.has(:answer) or second.voices.has(:answer))
+}
+
+spec fn shares_a_beat(courtship: Courtship) -> Bool {
+  any beat in courtship.call.beats { courtship.answer.beats.has(beat) }
 }

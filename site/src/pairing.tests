@@ -1,4 +1,5 @@
 import ./helpers { courtship_of }
+import ./rhythm { Beat }
 
 type Session {
   ear: Ear = Ear(),
@@ -81,9 +82,89 @@ test "two taps at one instant share a beat or change nothing, whenever they come
 fn expect_both_or_neither(start: Session, first: Voice, time: F64, lag: F64) {
   var session = copy start
   _ = session.tap([first], time)
-  _ = session.tap([first.partner()], time + lag)
+  refusal = session.tap([first.partner()], time + lag)
   (before, after) = (start.scene.courtship, session.scene.courtship)
   expect after == before
     or shared_beats(after) > shared_beats(before)
     or after == courtship_of([0], [0])
+
+  // Either they share a beat at that very instant, or the reason that's given is true.
+  at = session.scene.open?.elapsed(time) else 0.0
+  is_in_bar = session.scene.open is not none and at < 5005.0
+  match refusal {
+    none => {
+      expect after.call.beats.any(
+        beat => after.answer.beats.has(beat) and at.is_near(F64(beat), 35.0)
+      )
+    }
+    some(:full(voice)) => expect before.rhythm(voice).beats.size == 8
+    some(:too_soon(voice)) => {
+      expect not is_in_bar or before.rhythm(voice).beats.any(beat => at.is_near(F64(beat), 115.0))
+    }
+    some(:missed_bar) => expect not is_in_bar
+    some(:would_wipe) => panic("no strider was touched")
+  }
+
+  if refusal is not none { expect after == before }
+}
+
+type Pad = call | answer | both
+type BeatCount = Int where 0 <= it <= 8
+type Gap = Int where 0 <= it <= 60
+type Flurry = List<(Pad, Gap)> where it.size <= 12
+
+test "in a flurry, what any two taps at one instant add is shared, and stays so" (
+  earlier: BeatCount,
+  flurry: Flurry,
+) {
+  for busy in Voice.all {
+    var session = Session {}, now = 0.0
+    for _ in 0..earlier {
+      now += 300.0
+      _ = session.tap([busy], now)
+    }
+
+    now += 50.0
+    start = copy session.scene.courtship
+    var taps = List<(Pad, F64, Courtship, Courtship)>()
+    for (pad, gap) in flurry {
+      now += F64(gap)
+      before = copy session.scene.courtship
+      voices: List<Voice> = match pad {
+        :call => [:call]
+        :answer => [:answer]
+        :both => [:call, :answer]
+      }
+
+      _ = session.tap(voices, now)
+      taps.push((pad, now, before, session.scene.courtship))
+    }
+
+    end = session.scene.courtship
+    expect gained(end, start).is_empty()
+    for index, (pad, time, before, _) in taps {
+      for (other, later, _, after) in taps[index..] {
+        if later - time > 35.0 or (pad == other and pad != :both) { continue }
+        for beat in gained(before, after) {
+          expect end.call.beats.has(beat) and end.answer.beats.has(beat)
+        }
+      }
+    }
+  }
+}
+
+// The beats that either strider has in `to` and lacks in `from`.
+fn gained(from: Courtship, to: Courtship) -> List<Beat> {
+  Voice.all.flat_map(
+    voice => to.rhythm(voice).beats.filter(beat => not from.rhythm(voice).beats.has(beat))
+  )
+}
+
+test "a second tap joins the first's beat, though rounding has moved that over 35 ms away" {
+  var session = Session {}
+  for (voice, time) in [(Voice.call, 0.0), (:answer, 504.0), (:call, 538.0)] {
+    expect session.tap([voice], time) is none
+  }
+
+  expect session.scene.courtship == courtship_of([0, 500], [500])
 }

@@ -51,15 +51,7 @@ pub fn hear(
 // Takes a tap of each strider at one instant, and either keeps both or changes nothing.
 pub fn hear_both(open: Recording?, edit courtship: Courtship, time: F64) -> (Recording, Outcome) {
   claim if fails { identical(courtship, old courtship) }
-
-  // Neither strider gets a beat that the other lacks, which would draw only curves.
-  claim every beat in courtship.call.beats {
-    old courtship.call.beats.has(beat) or courtship.answer.beats.has(beat)
-  }
-
-  claim every beat in courtship.answer.beats {
-    old courtship.answer.beats.has(beat) or courtship.call.beats.has(beat)
-  }
+  claim are_new_beats_shared(old courtship, courtship)
 
   // They then share a beat, which is at this instant unless it begins a bar.
   claim if succeeds {
@@ -69,6 +61,14 @@ pub fn hear_both(open: Recording?, edit courtship: Courtship, time: F64) -> (Rec
           or (open is some(present)
             and beat == beat_for_both(old courtship, present.elapsed(time))))
     }
+  }
+
+  // A recording refuses them just if they're outside its bar, or a strider has no room.
+  claim if open is some(present) and present.takes(old courtship, leader(old courtship), time) {
+    succeeds
+      == (Beat.of(beat_for_both(old courtship, present.elapsed(time))) is some(beat)
+        and can_have(old courtship.call, beat)
+        and can_have(old courtship.answer, beat))
   }
 
   // A new courtship is never refused, and nothing else loses a beat.
@@ -93,6 +93,14 @@ pub fn hear_both(open: Recording?, edit courtship: Courtship, time: F64) -> (Rec
   (begun, :began)
 }
 
+// Neither strider has gained a beat that the other lacks, which would draw only curves.
+pub spec fn are_new_beats_shared(before: Courtship, after: Courtship) -> Bool {
+  (every beat in after.call.beats { before.call.beats.has(beat) or after.answer.beats.has(beat) })
+    and (every beat in after.answer.beats {
+      before.answer.beats.has(beat) or after.call.beats.has(beat)
+    })
+}
+
 // Of two taps together, that of a strider that owes a reply decides which bar they go in.
 pub fn leader(courtship: Courtship) -> Voice {
   if courtship.waits_for(:answer) { :answer } else { :call }
@@ -101,6 +109,11 @@ pub fn leader(courtship: Courtship) -> Voice {
 // Either strider's beat if there's one at about this time, or else the nearest hundredth.
 fn beat_for_both(courtship: Courtship, elapsed: F64) -> Int {
   claim if elapsed.abs() <= 1e9 { elapsed.is_near(F64(result), 35.0) }
+  claim if (any beat in courtship.call.beats + courtship.answer.beats {
+    elapsed.is_near(F64(beat), 35.0)
+  }) {
+    any beat in courtship.call.beats + courtship.answer.beats { beat == result }
+  }
 
   is_by_call = courtship.call.beats.any(beat => elapsed.is_near(F64(beat), same_instant))
   courtship.snap(if is_by_call { :answer } else { :call }, elapsed)

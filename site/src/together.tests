@@ -86,3 +86,40 @@ test "Both just after a call joins it, is refused, or is a beat of its own" {
   expect rhythms_on(tab) == [call, answer]
   expect tab.has_text(role(:status), "Neither tap was kept: Call needs 80 ms") == (lag == 60ms)
 }
+
+test "a late reply that's refused leaves no trace, and the page says so for five seconds" {
+  keys = each("b", "jf")
+  tab = open_tab("/#0.300.600.900.1200.1500.1800.2100__-138.-200.138.-200_5.1")
+  tab.set_frame_rate(4)
+  tab.press("j")
+  tab.click("Undo")
+  for key in keys.chars { tab.press("{key}") }
+  expect rhythms_on(tab) == [eight, "silent"] and tab.is_enabled("Redo")
+  wait(4900ms)
+  expect tab.texts(role(:status))
+    == ["Neither tap was kept: Call already has 8 beats. You can still tap Answer."]
+  wait(200ms)
+  expect tab.has_text(role(:status), "No reply, so the pond stays blank.")
+  tab.press("j")
+  expect rhythms_on(tab) == [eight, "2.90 s"]
+}
+
+test "a pair after the five seconds is refused, and the page says to wait" {
+  tab = open_cleared()
+  tap_evenly(tab, "b", 1, 5600ms)
+  tab.press("b")
+  expect rhythms_on(tab) == ["0.00 s", "0.00 s"]
+  expect tab.texts(role(:status))
+    == ["Neither tap was kept: the five seconds were up. Wait a moment before you tap again."]
+}
+
+test "a pair on a full strider is taken back whole, though a finger stays down" {
+  tab = open_cleared()
+  tap_evenly(tab, "f", 8, 2500ms)
+  tab.press("j")
+  wait(20ms)
+  tab.finger_down("Starting place of the call", 19.0, 19.0)
+  wait(5s)
+  tab.finger_up()
+  expect rhythms_on(tab) == [eight, "silent"] and says_neither(tab)
+}
