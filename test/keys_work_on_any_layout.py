@@ -11,6 +11,22 @@ from support.site import click, open_link, rhythms_on, run_in_chromium
 
 PLACES = "KeyF", "KeyJ", "KeyB"
 
+# What the keys in those places type. Some scripts have a vowel sign or a tone mark there.
+OTHER_SCRIPTS = {
+    "Arabic": ["\u0628", "\u062a", "\u0644\u0627"],
+    "Georgian": "ფჯბ",
+    "Greek": "φξβ",
+    "Hebrew": "\u05db\u05d7\u05e0",
+    "Hindi": "\u093f\u0930\u0935",
+    "Korean": "ㄹㅓㅠ",
+    "Russian": "аои",
+    "Russian, with Caps Lock": "АОИ",
+    "Thai": "\u0e14\u0e48\u0e34",
+}
+
+# None of these is F, J or B, and none is a letter of another script.
+NO_TAPS = {"Dvorak": "uhx", "Turkish F": "akç", "rarer Latin letters": "ßøỹ", "signs": ",7€"}
+
 
 def open_blank_pond(browser):
     open_link(browser, "__-138.-238.138.-238_5.1", showing="of 5", pixels_to_a_unit=1)
@@ -43,10 +59,16 @@ def check_by_place(browser, letters):
 
 
 def check(browser, _):
-    for letters in "аои", "φξβ":
+    for letters in OTHER_SCRIPTS.values():
         check_by_place(browser, letters)
 
     open_blank_pond(browser)
+    for letters in NO_TAPS.values():
+        expect_rhythms(browser, list(zip(letters, PLACES, [0, 0, 0])), ["silent", "silent"])
+
+    # The keys that are beside F's place don't tap.
+    expect_rhythms(browser, [("в", "KeyD", 0), ("п", "KeyG", 0)], ["silent", "silent"])
+
     dvorak = [("f", "KeyY", 0), ("u", "KeyF", 0.3), ("j", "KeyC", 0.6)]
     expect_rhythms(browser, dvorak, ["0.00 s", "0.60 s"])
 
