@@ -1,5 +1,6 @@
 // The keyboard's shortcuts.
 import browser
+import unicode
 import widgets/shortcuts { Command }
 import ./controls/pads { Pad }
 import ./studio
@@ -39,8 +40,24 @@ fn went_down_at(event: KeyEvent) -> F64 {
   event.time_stamp
 }
 
+// A key that types a letter of another script stands for the Latin letter in its place. So does one
+// that the browser can't name, such as the Arabic key in B's place, which types two letters.
+fn as_latin(event: KeyEvent) -> KeyEvent {
+  in_place = event.code.strip_prefix("Key") else return event
+  if event.key is "" | "Unidentified" or event.key.chars.any(is_of_another_script) {
+    KeyEvent { ..event, key: in_place.lower_ascii() }
+  } else {
+    event
+  }
+}
+
+// Hindi and Thai have marks, and not whole letters, on some of these keys.
+fn is_of_another_script(typed: Char) -> Bool {
+  unicode.script(typed) is not :latin | :common | :inherited | :unknown
+}
+
 pub fn press(event: KeyEvent) {
-  action = @listener.press(event, commands) else return
+  action = @listener.press(as_latin(event), commands) else return
   match action {
     :strike(pad) => if not event.repeat { pads.strike(pad, went_down_at(event)) }
     :undo => studio.go_back()
