@@ -7,6 +7,11 @@ const call_tune = [0, 2, 4, 7, 9, 7, 4, 2]
 const answer_tune = [19, 16, 14, 12, 14, 16, 19, 21]
 const middle_c = 261.63
 
+// Every note of the answer is above all of the call's, and within two octaves of middle C.
+claim every low in call_tune {
+  every high in answer_tune { 0 <= low < high <= 24 }
+}
+
 pub var is_muted = false
 var audio: AudioContext? = none
 
