@@ -8,20 +8,15 @@ import ./sound
 import ./studio
 
 data Press { pointer: Int, voice: Voice, time: F64 }
+data Refused { why: Refusal, on: Courtship }
 
 // Presses on the striders, oldest first. Each may yet turn out to be a tap or a drag.
 var undecided = List<Press>()
 var ear = Ear()
 
 // Why the latest pair of taps was refused. It's shown for a while, or until the courtship changes.
-var refused: (Refusal, Courtship)? = none
-
-pub live refusal: Refusal? = if @refused is some((why, courtship))
-    and courtship == studio.courtship {
-  why
-} else {
-  none
-}
+var refused: Refused? = none
+pub live refusal: Refusal? = if @refused?.on == studio.courtship { @refused?.why } else { none }
 
 pub fn press_strider(pointer: Int, voice: Voice, time: F64) {
   withdraw(pointer)
@@ -50,17 +45,18 @@ pub fn tap(voices: [Voice], time: F64) {
   record(Tap { voices, time })
 }
 
-fn record(heard: Tap) {
+fn record(made: Tap) {
   before = copy studio.courtship
-  var scene = Scene { open: playback.recording_at(heard.time), courtship: before }
-  (outcome, voices) = @ear.hear(edit scene, heard) catch why {
+  var scene = Scene { open: playback.recording_at(made.time), courtship: before }
+  (outcome, voices) = @ear.hear(edit scene, made) catch why {
     refuse(why, scene)
     return
   }
 
   open = scene.open else return
+  if outcome != :dropped { @refused = none }
   if outcome == :began {
-    playback.start_listening(open, heard.time)
+    playback.start_listening(open, made.time)
     studio.step_to(scene.courtship)
   } else {
     playback.keep_listening(open)
@@ -92,7 +88,7 @@ fn refuse(why: Refusal, scene: Scene) {
 action explain(why: Refusal) {
   restart if running
 
-  @refused = (why, studio.courtship)
+  @refused = Refused { why, on: studio.courtship }
   await sleep(5s)
   @refused = none
 }

@@ -123,3 +123,13 @@ test "a pair on a full strider is taken back whole, though a finger stays down" 
   tab.finger_up()
   expect rhythms_on(tab) == [eight, "silent"] and says_neither(tab)
 }
+
+test "a pair that's kept ends the refusal, even if it leaves the same rhythms" {
+  tab = open_cleared()
+  tap_evenly(tab, "b", 1, 5600ms)
+  tab.press("b")
+  wait(2s)
+  expect says_neither(tab)
+  tab.press("b")
+  expect tab.texts(role(:status)) == ["Listening until the five seconds are up…"]
+}
