@@ -19,16 +19,28 @@ pub fn Ear.new() -> Ear { Ear {} }
 
 // Returns what became of the tap, and which striders were heard. It fails only for a pair.
 pub fn Ear.hear(edit self, edit scene: Scene, tap: Tap) -> (Outcome, List<Voice>) fails Refusal {
+  spec is_alone = every heard in old @recent { not heard.tap.time.is_near(tap.time, 35.0) }
+
+  // One strider's tap with no other about is never refused, and waits for its partner.
+  claim if is_alone and tap.voices.size == 1 {
+    succeeds
+      and identical(@recent, [Heard { tap, fallback: old scene }])
+      and identical(@left, some(scene))
+  }
+
   // The second tap of a pair either leaves a shared beat, or takes back the first.
   claim if old @recent is [first] and old @left == old scene and are_a_pair(first.tap, tap) {
     if fails { scene.courtship == first.fallback.courtship } else { shares_a_beat(scene.courtship) }
   }
 
-  // A tap with no other about is never refused, and waits for its partner.
-  claim if old @recent.is_empty() and tap.voices.size == 1 {
-    succeeds
-      and identical(@recent, [Heard { tap, fallback: old scene }])
-      and identical(@left, some(scene))
+  // Both is a pair by itself.
+  claim if is_alone and are_a_pair(tap, tap) {
+    if fails {
+      scene.courtship == old scene.courtship
+    } else {
+      shares_a_beat(scene.courtship)
+        and recording.are_new_beats_shared(old scene.courtship, scene.courtship)
+    }
   }
 
   // A tap from before some other change to the scene can't be taken back.

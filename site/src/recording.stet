@@ -19,7 +19,7 @@ pub type Outcome = began | added | dropped
 // Why two taps at one instant can't both be kept.
 pub type Refusal = full(Voice) | too_soon(Voice) | missed_bar | would_wipe
 
-// Takes any tap, and returns the recording that's open afterward.
+// Takes one strider's tap, and returns the recording that's open afterward.
 pub fn hear(
   open: Recording?,
   edit courtship: Courtship,
