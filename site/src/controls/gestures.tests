@@ -128,6 +128,8 @@ test "a click on a strider or its mark taps for a silent one, and never loses a 
   before = rhythms_on(tab)
   for index, voice in ["call", "answer"] {
     for handle in ["body", "start"] {
+      // Any sooner, this click and the last would be a pair.
+      wait(40ms)
       tab.click(css(".{handle}.voice-{voice}"))
       if before[index] == "silent" {
         after = rhythms_on(tab)
