@@ -47,8 +47,8 @@ def compare(browser, folder):
     browser.call(SCRUB, 963)
 
     files = {
-        "PNG": save(browser, "Save PNG", folder / "where-two-ripples-meet.png", "image/png"),
-        "SVG": save(browser, "SVG", folder / "where-two-ripples-meet.svg", "image/svg+xml"),
+        "PNG": save(browser, "Save PNG", folder / "for-zoë.png", "image/png"),
+        "SVG": save(browser, "SVG", folder / "for-zoë.svg", "image/svg+xml"),
     }
     screen = photograph_sheet(browser)
     browser.call(SCRUB, 964)

@@ -3,8 +3,9 @@ import browser
 import widgets/toasts
 import ./playback
 import ./sheet/sheet
+import ./studio
+import ./titles
 
-const file_name = "where-two-ripples-meet"
 const pixels_to_a_unit = 3.0
 
 pub fn save_svg() {
@@ -15,20 +16,23 @@ pub fn save_svg() {
 pub action save_png() {
   skip if running
 
+  name = file_name()
   picture = await rasterize(snapshot()) catch _ { none }
   if picture is some(blob) {
-    Files.download(File([blob], "{file_name}.png", type: "image/png"))
+    Files.download(File([blob], "{name}.png", type: "image/png"))
     toasts.show("Saved the sheet as a PNG.", kind: :success)
   } else {
     toasts.show("This browser couldn't make a PNG. Try the SVG.", kind: :error)
   }
 }
 
+fn file_name() -> Text { titles.file_name(studio.title) }
+
 // The courtship is paused, so that the screen goes on showing what was saved.
 fn snapshot() -> File {
   playback.pause()
   drawn = document.query_selector("#sheet") else panic("the sheet is always drawn")
-  File([XMLSerializer().serialize_to_string(drawn)], "{file_name}.svg", type: "image/svg+xml")
+  File([XMLSerializer().serialize_to_string(drawn)], "{file_name()}.svg", type: "image/svg+xml")
 }
 
 fn rasterize(svg: File) -> Blob? {

@@ -45,3 +45,13 @@ test "a control character in a link's title never reaches the saved SVG" {
   saved = tab.downloads()[0].text()
   expect saved.contains("For Jo") and not saved.contains("\u{1}")
 }
+
+test "a file is named after its title" {
+  tab = open_tab("/#0_0_-138.-238.138.-238_5.1")
+  tab.type("Title", "Для Оли")
+  tab.click("Save SVG")
+  tab.type("Title", "For Jo & Zoë, 2027!")
+  tab.click("Save PNG")
+  expect becomes_true(30s, () => tab.downloads().size == 2)
+  expect tab.downloads().map(file => file.name) == ["для-оли.svg", "for-jo-zoë-2027.png"]
+}
