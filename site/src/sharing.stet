@@ -2,13 +2,14 @@
 import browser
 import router
 import widgets/toasts
+import ./framing
 import ./link
 import ./playback
 import ./studio
 
-live current = link.write(studio.courtship, studio.title)
+live current = link.write(studio.courtship, studio.title, studio.framed)
 
-const opening = link.write(studio.opening, "")
+const opening = link.write(studio.opening, "", framing.usual)
 
 // The link that a reload would open. A bare or a broken address stands for the opening study.
 var in_address = opening
@@ -18,14 +19,14 @@ task read_address {
 
   fragment = if router.fragment().is_empty() { opening } else { router.fragment() }
   if fragment == @in_address { return }
-  (courtship, title) = link.read(fragment) else {
+  (courtship, title, framed) = link.read(fragment) else {
     toasts.show("That link doesn't hold a whole courtship.", kind: :warning)
     @in_address = opening
     return
   }
 
   @in_address = fragment
-  studio.open_link(courtship, title)
+  studio.open_link(courtship, title, framed)
 }
 
 // The router keeps within the browsers' limits on how often an address may change.

@@ -110,3 +110,14 @@ test "whatever was done, a reload shows the same sheet" (steps: Steps) {
   tab.reload()
   expect work_on(tab) == latest
 }
+
+test "Undo and Redo pass a link that changes only the paper and width" {
+  (first, second) = ("/#0_0_-100.0.100.0_5.1.blueprint.card.90_Jo", "/#0_0_-100.0.100.0_5.1_Jo")
+  tab = open_tab(first)
+  tab.visit(second)
+  for (button, address) in [("Undo", first), ("Redo", second)] {
+    tab.click(button)
+    wait(400ms)
+    expect tab.address() == address
+  }
+}

@@ -1,16 +1,18 @@
 // The courtship that's on the board, and the earlier ones that Undo brings back.
 import extra/undo { History }
 import ./courtship { Courtship }
+import ./framing { Framing }
 import ./playback
 import ./studies
 
-// A title stays as it was last typed, unless Undo or Redo passes the opening of a link.
-pub type Version { courtship: Courtship, title: Text, links_opened: Int }
+// The title and the framing stay as they were last set, unless Undo or Redo passes the opening of a link.
+pub type Version { courtship: Courtship, title: Text, framed: Framing, links_opened: Int }
 
 pub const opening = studies.shy_reply
 
 pub var courtship = opening
 pub var title = ""
+pub var framed = framing.usual
 var links_opened = 0
 pub var history = History<Version>.new()
 
@@ -54,10 +56,10 @@ pub fn open(chosen: Courtship) {
   playback.unfold()
 }
 
-pub fn open_link(linked: Courtship, linked_title: Str) {
-  if linked != @courtship or linked_title != @title {
+pub fn open_link(linked: Courtship, linked_title: Str, linked_framing: Framing) {
+  if linked != @courtship or linked_title != @title or linked_framing != @framed {
     @history.record(present())
-    restore(Version { courtship: linked, title: linked_title, links_opened: @links_opened + 1 })
+    restore(Version { courtship: linked, title: linked_title, framed: linked_framing, links_opened: @links_opened + 1 })
   }
 
   playback.unfold()
@@ -102,12 +104,16 @@ pub fn go_forward() {
 }
 
 fn present() -> Version {
-  Version { courtship: @courtship, title: @title, links_opened: @links_opened }
+  Version { courtship: @courtship, title: @title, framed: @framed, links_opened: @links_opened }
 }
 
 fn restore(version: Version) {
   @courtship = version.courtship
-  if version.links_opened != @links_opened { @title = version.title }
+  if version.links_opened != @links_opened {
+    @title = version.title
+    @framed = version.framed
+  }
+
   @links_opened = version.links_opened
   @is_dragging = false
   playback.finish()
