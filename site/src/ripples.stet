@@ -76,6 +76,19 @@ pub fn Line.is_growing(self, gap: Gap, now: Size) -> Bool {
   now < min(@call, @answer) + gap
 }
 
+// Returns the line's points as (along, aside), spaced as its crossings would be if they didn't have
+// to fall on whole milliseconds. A very short line would show corners there, once it's enlarged.
+pub fn Line.fine_points(self, gap: Gap) -> List<(F64, F64)> {
+  latest = @crossings.last() else panic("a line has its first touch")
+  overlap = F64(latest.doubled_time - @call - @answer - gap)
+  (lag, apart) = (F64(@answer - @call), F64(gap))
+  List.filled_by(pieces + 1, piece => {
+    spread = apart + overlap * F64(piece * piece) / F64(pieces * pieces)
+    aside = ((apart * apart - lag * lag) * (spread * spread - apart * apart)).sqrt()
+    (lag * spread / (2.0 * apart), aside / (2.0 * apart))
+  })
+}
+
 // The two radii add up to the gap when the ripples first touch. That sum is called the spread.
 fn follow(call: Beat, answer: Beat, gap: Gap, now: Size) -> Line? {
   claim (result is not none) == have_met(call, answer, gap, now)
