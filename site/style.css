@@ -43,8 +43,11 @@ header p { margin-top: 0.3rem; color: var(--pale) }
 /* A toast in its usual corner would cover the buttons that save. */
 .toasts { --toasts-inset: 1rem 1rem auto auto }
 
-.board { position: relative; box-shadow: 0 12px 50px #0008; user-select: none }
-#sheet { display: block; width: 100%; height: auto }
+.board { position: relative; aspect-ratio: 1040 / 1200; padding: 0; user-select: none }
+#sheet { display: block; width: 100%; height: auto; box-shadow: 0 12px 50px #0008 }
+
+/* Every paper is narrower for its height than the blueprint, so it stands in the middle of its place. */
+#sheet.print { position: absolute; inset: 0; width: auto; height: 100%; margin: auto }
 
 /* With room for two columns, the sheet is as tall as the window, and the controls are beside it. */
 @media (min-width: 46rem) and (orientation: landscape) {

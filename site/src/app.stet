@@ -8,6 +8,7 @@ import ./controls/lanes { Lanes }
 import ./controls/pads { MuteButton, Pads }
 import ./controls/steps { DanceSteps }
 import ./controls/transport { Transport }
+import ./controls/views { ViewSwitch }
 import ./keys
 import ./playback
 import ./sheet/sheet { Sheet }
@@ -28,6 +29,7 @@ view Page() {
     <header>
       <h1>"Where Two Ripples Meet"</h1>
       <p>"Two water striders court, and their crossing ripples draft the lace."</p>
+      <ViewSwitch/>
     </header>
     <Board/>
     <div class="controls">

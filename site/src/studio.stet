@@ -1,11 +1,12 @@
 // The courtship that's on the board, and the earlier ones that Undo brings back.
 import extra/undo { History }
 import ./courtship { Courtship }
-import ./framing { Framing }
+import ./framing { Framing, View }
 import ./playback
 import ./studies
 
-// The title and the framing stay as they were last set, unless Undo or Redo passes the opening of a link.
+// The title and the framing stay as they were last set, unless Undo or Redo passes the opening of a
+// link.
 pub type Version { courtship: Courtship, title: Text, framed: Framing, links_opened: Int }
 
 pub const opening = studies.shy_reply
@@ -13,6 +14,7 @@ pub const opening = studies.shy_reply
 pub var courtship = opening
 pub var title = ""
 pub var framed = framing.usual
+pub live is_print = @framed.view == :print
 var links_opened = 0
 pub var history = History<Version>.new()
 
@@ -59,7 +61,12 @@ pub fn open(chosen: Courtship) {
 pub fn open_link(linked: Courtship, linked_title: Str, linked_framing: Framing) {
   if linked != @courtship or linked_title != @title or linked_framing != @framed {
     @history.record(present())
-    restore(Version { courtship: linked, title: linked_title, framed: linked_framing, links_opened: @links_opened + 1 })
+    restore(Version {
+      courtship: linked,
+      title: linked_title,
+      framed: linked_framing,
+      links_opened: @links_opened + 1,
+    })
   }
 
   playback.unfold()
@@ -120,3 +127,8 @@ fn restore(version: Version) {
 }
 
 pub fn rename(typed: Str) { @title = typed }
+
+pub fn show(view: View) {
+  @framed.view = view
+  if view == :print { playback.finish() }
+}

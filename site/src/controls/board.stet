@@ -2,8 +2,10 @@
 // part of it, so they're never in a saved picture.
 import page
 import vectors { Vec2, vec2 }
+import widgets/tabs
 import ../playback
 import ../pond { Voice }
+import ../sheet/print { Print }
 import ../sheet/sheet { Sheet }
 import ../studio
 import ../tapping
@@ -27,20 +29,29 @@ data Grip {
 var grips = Map<Int, Grip>()
 
 pub view Board() {
-  <div
+  live title = titles.tidy(studio.title)
+
+  <tabs.Panel
+    id="views"
     class="board"
+    tabindex={none}
     on.pointermove={follow(event)}
     on.pointerup={release(event)}
     on.pointercancel={cancel(event)}
   >
-    <Sheet
-      title={titles.tidy(studio.title)}
-      courtship={studio.courtship}
-      instant={playback.instant}
-    />
-    for voice in Voice.all { <BodyHandle voice={voice}/> }
-    for voice in Voice.all { <StartHandle voice={voice}/> }
-  </div>
+    if studio.is_print {
+      <Print
+        title={@title}
+        courtship={studio.courtship}
+        paper={studio.framed.paper}
+        width={studio.framed.width}
+      />
+    } else {
+      <Sheet title={@title} courtship={studio.courtship} instant={playback.instant}/>
+      for voice in Voice.all { <BodyHandle voice={voice}/> }
+      for voice in Voice.all { <StartHandle voice={voice}/> }
+    }
+  </tabs.Panel>
 }
 
 view BodyHandle(voice: Voice) {

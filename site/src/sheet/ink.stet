@@ -5,6 +5,7 @@ import ../pond { Voice }
 pub const paper: Literal = "#123763"
 pub const white: Literal = "#ffffff"
 pub const pale: Literal = "#a9cdf2"
+pub const print: Literal = "#12306b"
 pub const lettering: Literal = "Menlo, Consolas, DejaVu Sans Mono, monospace"
 pub const script: Literal = "Iowan Old Style, Palatino Linotype, Georgia, Liberation Serif, serif"
 

@@ -1,5 +1,6 @@
 // A plain model of a courtship. It works in the pond's own coordinates, and shares no code or
 // constant with the page, so that one slip can't change both.
+import random
 import vectors { Vec2, vec2 }
 
 pub data Model {
@@ -129,4 +130,59 @@ fn Rings.once_crossed(self, point: Vec2<F64>, tolerance: F64) -> Bool {
 
 fn Rings.depths(self, point: Vec2<F64>) -> (F64, F64) {
   (@call_radius - (point - @feet.call).length(), @answer_radius - (point - @feet.answer).length())
+}
+
+// How far the lace gets from the center before the bank stops it, by following every crossing.
+pub fn Model.reach(self) -> F64 {
+  feet = @feet(0)
+  axis = feet.answer - feet.call
+  var farthest = 0.0
+  for meeting in @meetings() {
+    since_touch = F64(meeting.call_age + meeting.answer_age - @lifetime()) / 2.0
+    for step in 0..=100 {
+      ago = since_touch * (1.0 - (F64(step) / 100.0).powi(2))
+      call_radius = (F64(meeting.call_age) - ago) / F64(@lifetime())
+      answer_radius = (F64(meeting.answer_age) - ago) / F64(@lifetime())
+      along = (call_radius.powi(2) - answer_radius.powi(2) + 1.0) / 2.0
+      aside = max(0.0, call_radius.powi(2) - along.powi(2)).sqrt()
+      for side in [-aside, aside] {
+        farthest = max(farthest, (feet.call + axis * along + vec2(-axis.y, axis.x) * side).length())
+      }
+    }
+  }
+
+  min(farthest, 460.0)
+}
+
+pub fn any_model(edit dice: random.Rng) -> Model {
+  loop {
+    (caller, answerer) = (any_place(edit dice), any_place(edit dice))
+    if F64(caller.0 - answerer.0).hypot(F64(caller.1 - answerer.1)) < 100.0 { continue }
+    (calls, answers) = (any_beats(edit dice), any_beats(edit dice))
+    return Model {
+      calls,
+      answers,
+      caller,
+      answerer,
+      petals: 5 + dice.below(14),
+      layers: 1 + dice.below(4),
+    }
+  }
+}
+
+fn any_place(edit dice: random.Rng) -> (Int, Int) {
+  loop {
+    (x, y) = (dice.below(701) - 350, dice.below(701) - 350)
+    if F64(x).hypot(F64(y)) <= 350.0 { return (x, y) }
+  }
+}
+
+fn any_beats(edit dice: random.Rng) -> List<Int> {
+  var beats = List<Int>()
+  for _ in 0..1 + dice.below(8) {
+    beat = dice.below(5001)
+    if beats.all(other => (other - beat).abs() >= 80) { beats.push(beat) }
+  }
+
+  beats.sorted()
 }

@@ -32,8 +32,10 @@ pub fn pen_for(courtship: Courtship) -> F64 {
 }
 
 // The pen gets finer toward the center, though more slowly than the petals shrink.
+pub fn taper(pose: Pose) -> F64 { 0.3 + 0.7 * pose.scale }
+
 pub view Petal(curves: Str, tips: Str, pen: F64, places: Places, pose: Pose, ...g) {
-  live weight = pen * (0.3 + 0.7 * pose.scale) / pose.scale
+  live weight = pen * taper(pose) / pose.scale
 
   <g transform="{strokes.posed(pose)} {strokes.between(places)}" stroke={ink.white} ...>
     <path class="lace" d={curves} stroke-width={@weight.round_to(2)} stroke-opacity="0.85"/>

@@ -1,5 +1,7 @@
 // Turns lines into SVG paths, and places into SVG transforms.
+import vectors { Vec2 }
 import ../dance { Pose }
+import ../enlargement { Trail }
 import ../pond { Places, Voice }
 import ../ripples { Crossing, Line }
 
@@ -45,6 +47,17 @@ pub fn tips(lines: [Line], places: Places) -> Text {
 
   path
 }
+
+// These are the print's curves and tips.
+pub fn through(trails: [Trail]) -> Text {
+  trails.map(trail => "M{trail.map(spot => on_paper(spot)).join("L")}").join("")
+}
+
+pub fn ends_of(trails: [Trail]) -> Text {
+  trails.map(trail => "M{on_paper(trail[0])}h0M{on_paper(trail[trail.size - 1])}h0").join("")
+}
+
+fn on_paper(spot: Vec2<F64>) -> Text { "{spot.x.round_to(3)} {spot.y.round_to(3)}" }
 
 fn point(crossing: Crossing, side: F64, places: Places) -> Text {
   (along, aside) = crossing.point(places.gap())

@@ -45,13 +45,7 @@ view Staff(voice: Voice, rhythm: Rhythm, top: Int) {
       <path d="M{across(beat)} 38V20" stroke={ink.color(voice)} stroke-width="1.4"/>
       <circle cx={across(beat)} cy="19" r="3.5" fill={ink.color(voice)}/>
     }
-    <text class="times" x="-3" y="66">
-      if rhythm.is_silent() {
-        "silent"
-      } else {
-        "{rhythm.beats.map(beat => seconds(beat)).join(", ")} s"
-      }
-    </text>
+    <text class="times" x="-3" y="66">{times(rhythm)}</text>
   </g>
 }
 
@@ -60,9 +54,17 @@ view Figure(label: Str, value: Str, top: Int) {
   <text class="figure" x="884" y={top + 59} fill={ink.white} font-size="22">{value}</text>
 }
 
-fn across(time: Int) -> F64 { F64(time * staff_width) / F64(bar_length) }
+pub fn times(rhythm: Rhythm) -> Text {
+  if rhythm.is_silent() {
+    "silent"
+  } else {
+    "{rhythm.beats.map(beat => seconds(beat)).join(", ")} s"
+  }
+}
 
-fn ruler() -> Text {
+pub fn across(time: Int) -> F64 { F64(time * staff_width) / F64(bar_length) }
+
+pub fn ruler() -> Text {
   var path = "M0 38H{staff_width}"
   for time in 0..=bar_length by 250 {
     path += "M{across(time)} 38v{if time % 1000 == 0 { 9 } else { 4 }}"

@@ -3,7 +3,7 @@ import random
 import test_tabs { BrowserTab, css, open_tab }
 import vectors { Vec2, vec2 }
 import ./drawn { dots_in, feet_of, lines_of, number, placed, radii_of, read }
-import ./model { Feet, Meeting, Model, Rings }
+import ./model { Feet, Meeting, Model, Rings, any_model }
 
 with test_tabs
 
@@ -101,39 +101,6 @@ test "any courtship is drawn as the model has it, at any moment" (seed: u64) {
   // Generated values lean small, and these should cover the whole pond and the whole bar.
   var dice = random.new(seed)
   expect_moments(any_model(edit dice), [dice.below(1001)])
-}
-
-fn any_model(edit dice: random.Rng) -> Model {
-  loop {
-    (caller, answerer) = (any_place(edit dice), any_place(edit dice))
-    if F64(caller.0 - answerer.0).hypot(F64(caller.1 - answerer.1)) < 100.0 { continue }
-    (calls, answers) = (any_beats(edit dice), any_beats(edit dice))
-    return Model {
-      calls,
-      answers,
-      caller,
-      answerer,
-      petals: 5 + dice.below(14),
-      layers: 1 + dice.below(4),
-    }
-  }
-}
-
-fn any_place(edit dice: random.Rng) -> (Int, Int) {
-  loop {
-    (x, y) = (dice.below(701) - 350, dice.below(701) - 350)
-    if F64(x).hypot(F64(y)) <= 350.0 { return (x, y) }
-  }
-}
-
-fn any_beats(edit dice: random.Rng) -> List<Int> {
-  var beats = List<Int>()
-  for _ in 0..1 + dice.below(8) {
-    beat = dice.below(5001)
-    if beats.all(other => (other - beat).abs() >= 80) { beats.push(beat) }
-  }
-
-  beats.sorted()
 }
 
 fn expect_moments(expected: Model, slider_stops: [Int]) {
