@@ -43,7 +43,9 @@ pub fn play() {
   @motion = :playing(1.0)
 }
 
-pub fn unfold_soon() { @motion = :lingering(linger) }
+pub fn unfold_soon() {
+  if not studio.is_print { @motion = :lingering(linger) }
+}
 
 pub fn unfold() {
   play_unasked(0.0, brisk)
@@ -63,9 +65,10 @@ pub fn start_listening(begun: Recording, now: F64) {
 
 pub fn keep_listening(open: Recording) { @motion = :listening(open) }
 
-// Someone who prefers less motion gets the finished sheet, unless they press Play.
+// Someone who prefers less motion gets the finished sheet, unless they press Play. So does
+// someone who's looking at the print.
 fn play_unasked(from: F64, speed: F64) {
-  if Window.matches_media("(prefers-reduced-motion: reduce)") {
+  if studio.is_print or Window.matches_media("(prefers-reduced-motion: reduce)") {
     finish()
   } else {
     @clock = from

@@ -41,6 +41,7 @@ fn settle(time: F64) {
 }
 
 pub fn tap(voices: [Voice], time: F64) {
+  studio.show(:blueprint)
   settle(time)
   record(Tap { voices, time })
 }

@@ -28,6 +28,14 @@ data Grip {
 // What each pointer is holding, by its id.
 var grips = Map<Int, Grip>()
 
+// The print has no handles, so a strider that was being held neither moves nor taps.
+task lose_grips {
+  run while studio.is_print
+
+  for pointer, _ in @grips { tapping.withdraw(pointer) }
+  @grips.clear()
+}
+
 pub view Board() {
   live title = titles.tidy(studio.title)
 

@@ -5,6 +5,16 @@ import ../studio
 
 const steps = 1000
 
+fn play() {
+  studio.show(:blueprint)
+  playback.play()
+}
+
+fn scrub(step: Int) {
+  studio.show(:blueprint)
+  playback.seek((step * playback.timeline.end()).ceil_div(steps))
+}
+
 pub view Transport() {
   live label = if playback.is_moving {
     "Pause"
@@ -20,7 +30,7 @@ pub view Transport() {
   <fieldset class="transport" aria-label="Playback" disabled={studio.courtship.is_silent()}>
     <button
       class="play"
-      on.click={if playback.is_moving { playback.pause() } else { playback.play() }}
+      on.click={if playback.is_moving { playback.pause() } else { play() }}
     >
       <Icon name={@icon}/>{@label}
     </button>
@@ -30,7 +40,7 @@ pub view Transport() {
       min="0"
       max={steps}
       value={@progress}
-      on.input={playback.seek((value * playback.timeline.end()).ceil_div(steps))}
+      on.input={scrub(value)}
     />
     <button class="ghost" on.click={playback.finish()}>
       <Icon name={icons.skip_forward}/>"Finish"
