@@ -6,6 +6,7 @@ import ./controls/history { HistoryButtons }
 import ./controls/keepsake { Keepsake }
 import ./controls/lanes { Lanes }
 import ./controls/pads { MuteButton, Pads }
+import ./controls/sizing { Sizing }
 import ./controls/steps { DanceSteps }
 import ./controls/transport { Transport }
 import ./controls/views { ViewSwitch }
@@ -53,6 +54,7 @@ view Page() {
       <section>
         <h2>"Keep the sheet"</h2>
         <Keepsake/>
+        <Sizing/>
       </section>
     </div>
     <ToastList/>

@@ -22,3 +22,8 @@ pub fn rhythms_on(tab: BrowserTab) -> List<Text> { tab.texts(css("#title-block .
 
 // The starting distance, the title and both rhythms.
 pub fn work_on(tab: BrowserTab) -> List<Text> { tab.texts(css("#dimension, #title, .times")) }
+
+// The paper that's chosen, and the width that the print states.
+pub fn framing_on(tab: BrowserTab) -> List<Text> {
+  tab.texts(css(".sizing [aria-pressed=true]")) + tab.texts(css("#width"))
+}

@@ -48,7 +48,8 @@ pub action copy_link() {
 
   // After a long drag, the browser's own address is a moment behind the router's.
   if await Clipboard.write("{window.location.origin}{router.url}") {
-    toasts.show("Copied a link that plays this courtship.", kind: :success)
+    purpose = if studio.is_print { "shows this print" } else { "plays this courtship" }
+    toasts.show("Copied a link that {purpose}.", kind: :success)
   } else {
     toasts.show("This browser wouldn't copy it. The link is in the address bar.", kind: :warning)
   }

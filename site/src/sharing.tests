@@ -1,5 +1,5 @@
 import test_tabs { css, open_tab, wait }
-import ./helpers { rhythms_on, work_on }
+import ./helpers { framing_on, rhythms_on, work_on }
 
 with test_tabs
 
@@ -82,6 +82,47 @@ test "a reload in a run of quick changes loses none of them" {
 
   tab.reload()
   expect tab.value("Title") == "a".repeat(10)
+}
+
+test "a link carries a print, an older link doesn't, and Undo goes back to the print" {
+  mine = open_tab("/")
+  mine.click("Print")
+  mine.click("Card")
+  mine.type("Width", "90")
+  mine.type("Title", "For Jo_2")
+  mine.click("Copy link")
+  (_, fragment) = (mine.copied() else "").cut('#')
+  tab = open_tab("/#{fragment else ""}", browser: "friend")
+  expect work_on(tab) == work_on(mine) and tab.count(css("#sheet .lace")) == 36
+  expect framing_on(tab) == ["Card", "90 mm across"] and tab.is_visible("Replay")
+
+  tab.visit("/#0.300_1800_-138.-238.138.-238_12.3_A4_100_print")
+  expect tab.count(css(".print")) == 0 and tab.texts(css("#title")) == ["A4_100_print"]
+  if each(true, false) {
+    tab.click("Print")
+    expect framing_on(tab) == ["A4", "160 mm across"]
+  }
+
+  tab.click("Undo")
+  expect work_on(tab) == work_on(mine) and tab.texts(css("#title")) == ["For Jo_2"]
+  expect framing_on(tab) == ["Card", "90 mm across"]
+}
+
+test "the paper and width outlast a reload on the blueprint" {
+  tab = open_tab("/")
+  for control in ["Print", "Letter", "Wider", "Blueprint"] { tab.click(control) }
+  wait(500ms)
+  tab.reload()
+  expect tab.count(css(".print")) == 0
+  tab.click("Print")
+  expect framing_on(tab) == ["Letter", "161 mm across"]
+}
+
+test "a link with an unknown paper or an impossible width leaves the sheet as it was" {
+  tab = open_tab("/#0_0_-100.0.100.0_5.1.print.card.90")
+  tab.visit("/#0_900_-100.0.100.0_5.1.print.{each("a3.90", "card.108", "a4.39")}")
+  expect tab.is_visible("That link doesn't hold a whole courtship.")
+  expect framing_on(tab) == ["Card", "90 mm across"] and rhythms_on(tab) == ["0.00 s", "0.00 s"]
 }
 
 type Step = retitle | move | undo | good_link | broken_link | bare_address | there_and_back

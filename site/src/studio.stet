@@ -1,7 +1,7 @@
 // The courtship that's on the board, and the earlier ones that Undo brings back.
 import extra/undo { History }
 import ./courtship { Courtship }
-import ./framing { Framing, View }
+import ./framing { Framing, Paper, View }
 import ./playback
 import ./studies
 
@@ -131,4 +131,10 @@ pub fn rename(typed: Str) { @title = typed }
 pub fn show(view: View) {
   @framed.view = view
   if view == :print { playback.finish() }
+}
+
+pub fn choose_paper(paper: Paper) { @framed.change_paper(paper) }
+
+pub fn choose_width(width: Int) {
+  @framed = Framing.checked(@framed.view, @framed.paper, width) else return
 }
