@@ -55,3 +55,47 @@ test "a file is named after its title" {
   expect becomes_true(30s, () => tab.downloads().size == 2)
   expect tab.downloads().map(file => file.name) == ["для-оли.svg", "for-jo-zoë-2027.png"]
 }
+
+test "a print's files give the paper's size, and its PNG has 300 pixels to the inch" {
+  (paper, size, across, down) = each(
+    ("A4", `width="210mm" height="297mm"`, 2480, 3508),
+    ("Letter", `width="215.9mm" height="279.4mm"`, 2550, 3300),
+    ("Card", `width="127mm" height="177.8mm"`, 1500, 2100),
+  )
+  tab = open_tab("/")
+  for control in ["Print", paper, "Save SVG", "Save PNG"] { tab.click(control) }
+  expect becomes_true(30s, () => tab.downloads().size == 2)
+  (svg, picture) = (tab.downloads()[0].text(), tab.downloads()[1].body)
+  expect size.split(' ').list().all(attribute => svg.cut('>').0.contains(attribute))
+  expect picture.be32(16) == u32(across) and picture.be32(20) == u32(down)
+  expect picture[37..41] == "pHYs".bytes and picture[49] == 1
+  expect picture.be32(41) == 11_811 and picture.be32(45) == 11_811
+}
+
+test "a print that's saved two seconds after a nudge is whole, and has the new time" {
+  tab = open_tab("/")
+  tab.click("Print")
+  tab.press_in("Answer beat 1", "shift+right")
+  wait(2s)
+  tab.click("Save SVG")
+  saved = tab.downloads()[0].text()
+  expect saved.split_text(`class="lace"`).list().size - 1 == 36
+  expect saved.contains("0.00, 0.30, 0.60, 0.90, 1.20 s")
+  expect saved.contains("1.90, 2.10, 2.40, 2.70, 3.00 s")
+}
+
+test "a print with no lace can be saved, and a print's name ends in -print" {
+  (title, name) = each(
+    ("For Jo & Zoë, 2027!", "for-jo-zoë-2027-print"),
+    ("../?", "where-two-ripples-meet-print"),
+    ("", "where-two-ripples-meet-print"),
+  )
+  tab = open_tab("/#0_4000_-100.0.100.0_5.1.print.card.90")
+  tab.type("Title", title)
+  tab.click("Save SVG")
+  tab.click("Clear")
+  tab.click("Save PNG")
+  expect becomes_true(30s, () => tab.downloads().size == 2)
+  expect tab.downloads().map(file => file.name) == ["{name}.svg", "{name}.png"]
+  expect tab.downloads()[0].text().contains("4.00 s")
+}
