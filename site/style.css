@@ -80,3 +80,19 @@ h2 {
 h2::after { content: ""; flex: 1; border-top: 1px solid var(--rule) }
 .heading { display: flex; align-items: center; gap: 0.25rem }
 .heading h2 { flex: 1 }
+
+/* While the print is showing, the browser prints it alone, on one page of its own paper. */
+@page a4 { size: 210mm 297mm; margin: 0 }
+@page letter { size: 215.9mm 279.4mm; margin: 0 }
+@page card { size: 127mm 177.8mm; margin: 0 }
+
+@media print {
+  :root:has(.paper-a4) { page: a4 }
+  :root:has(.paper-letter) { page: letter }
+  :root:has(.paper-card) { page: card }
+  :root:has(#sheet.print) { --background: white }
+  main:has(#sheet.print) { display: block; max-width: none; margin: 0; padding: 0 }
+  main:has(#sheet.print) > :not(.board) { display: none }
+  .board:has(.print) { position: static; aspect-ratio: auto }
+  #sheet.print { position: static; height: auto; margin: 0; box-shadow: none }
+}

@@ -1,4 +1,4 @@
-// The print's paper and width.
+// The print's paper and width, and the button that puts it on that paper.
 import icons { Icon }
 import ../framing { Paper, narrowest }
 import ../studio
@@ -8,6 +8,7 @@ pub view Sizing() {
   <div class="sizing" role="group" aria-label="Paper and width" tabindex="-1">
     if studio.is_print {
       <Papers/>
+      <button on.click={Window.print()}><Icon name={icons.printer}/>"Print on paper"</button>
       <Width/>
     } else {
       <small>

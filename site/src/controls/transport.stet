@@ -28,10 +28,7 @@ pub view Transport() {
   live progress = playback.time * steps / playback.timeline.end()
 
   <fieldset class="transport" aria-label="Playback" disabled={studio.courtship.is_silent()}>
-    <button
-      class="play"
-      on.click={if playback.is_moving { playback.pause() } else { play() }}
-    >
+    <button class="play" on.click={if playback.is_moving { playback.pause() } else { play() }}>
       <Icon name={@icon}/>{@label}
     </button>
     <input
