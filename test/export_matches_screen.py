@@ -3,12 +3,10 @@
 
 Page tests can't do this. They don't read the screen's pixels, or apply the site's content policy.
 """
-import base64
 import sys
 
 sys.dont_write_bytecode = True
-from support.chromium import wait_until
-from support.site import SCRUB, open_link, photograph_sheet, run_in_chromium
+from support.site import SCRUB, open_link, photograph_sheet, run_in_chromium, save
 
 # This is the largest ornament that the page can draw: 64 lines in each of 72 petals.
 LARGEST = "0.110.350.720.1230.1800.2510.3300_400.930.1540.2110.2870.3420.4090.4500_-138.-238.138.-238_18.4_For%20Zo%C3%AB"
@@ -28,17 +26,8 @@ COUNT_DIFFERENCES = """async (...sources) => {
   return count;
 }"""
 
-CLICK = """label => [...document.querySelectorAll("button")]
-  .find(button => button.textContent == label).click()"""
-
 # A few edges may be smoothed a little differently on the screen.
 MOST_DIFFERENCES = 100
-
-
-def save(browser, button, file, media_type):
-    browser.call(CLICK, button)
-    wait_until(file.exists)
-    return f"data:{media_type};base64," + base64.b64encode(file.read_bytes()).decode()
 
 
 def compare(browser, folder):

@@ -1,4 +1,5 @@
 """Serves the built site, and opens its sheet in Chromium."""
+import base64
 import functools
 import http.server
 import os
@@ -13,6 +14,9 @@ SCRUB = """value => {
   slider.value = value;
   slider.dispatchEvent(new Event("input", { bubbles: true }));
 }"""
+
+CLICK = """label => [...document.querySelectorAll("button")]
+  .find(button => button.textContent == label).click()"""
 
 
 class QuietHandler(http.server.SimpleHTTPRequestHandler):
@@ -68,6 +72,13 @@ def photograph_sheet(browser):
     clip = {key: box[key] for key in ("x", "y", "width", "height")}
     shot = browser.send("Page.captureScreenshot", clip={**clip, "scale": 1})
     return "data:image/png;base64," + shot["data"]
+
+
+def save(browser, button, file, media_type):
+    """Presses a button that downloads `file`, and returns that as an address."""
+    browser.call(CLICK, button)
+    wait_until(file.exists)
+    return f"data:{media_type};base64," + base64.b64encode(file.read_bytes()).decode()
 
 
 def run_in_chromium(check):
