@@ -64,7 +64,7 @@ header p { margin-top: 0.3rem; color: var(--pale) }
 }
 
 .controls, .controls > section { display: grid; grid-template-columns: minmax(0, 1fr); align-content: start }
-.controls { gap: clamp(0.7rem, 14vh - 5.4rem, 2.5rem) }
+.controls { gap: clamp(0.7rem, 14vh - 6.5rem, 2.5rem) }
 .controls > section { gap: 0.5rem }
 
 h2 {
@@ -90,7 +90,7 @@ h2::after { content: ""; flex: 1; border-top: 1px solid var(--rule) }
   :root:has(.paper-a4) { page: a4 }
   :root:has(.paper-letter) { page: letter }
   :root:has(.paper-card) { page: card }
-  :root:has(#sheet.print) { --background: white }
+  :root:has(#sheet.print), main:has(#sheet.print) { background: white }
   main:has(#sheet.print) { display: block; max-width: none; margin: 0; padding: 0 }
   main:has(#sheet.print) > :not(.board) { display: none }
   .board:has(.print) { position: static; aspect-ratio: auto }

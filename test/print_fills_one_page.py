@@ -20,11 +20,11 @@ FIVE_LINES = "0_0_-100.0.100.0_5.1"
 
 
 def marks_on(pdf):
-    """Returns the points of each stroke, those of each filled shape, and the number of letters."""
+    """Returns the points of each stroke, each filled shape's color and points, and the number of letters."""
     content = re.search(rb"/Contents (\d+) 0 R", pdf)[1]
     stream = re.search(rb"\n" + content + rb" 0 obj.*?stream\n(.*?)endstream", pdf, re.S)[1]
     strokes, fills, letters = [], [], 0
-    saved, matrices, path = [], [], []
+    saved, matrices, path, color = [], [], [], None
 
     def place(x, y):
         for a, b, c, d, e, f in reversed(matrices):
@@ -43,8 +43,13 @@ def marks_on(pdf):
                 path.append(place(float(x), float(y)))
             case [x, y, width, height, "re"]:
                 path += [place(float(x), float(y)), place(float(x) + float(width), float(y) + float(height))]
+            case [*_, red, green, blue, "rg"]:
+                color = [float(red), float(green), float(blue)]
             case [*_, "S" | "f" | "n" as paint]:
-                {"S": strokes, "f": fills, "n": []}[paint].append(path)
+                if paint == "S":
+                    strokes.append(path)
+                elif paint == "f":
+                    fills.append((color, path))
                 path = []
             case [*_, "Tj"]:
                 letters += len(re.search("<(.*)>", line)[1]) // 4
@@ -72,8 +77,8 @@ def check_paper(browser, paper, across, down, width):
     assert letters == browser.call("() => document.querySelector('#sheet').textContent.length"), letters
     assert len(strokes) == browser.call("() => document.querySelectorAll('#sheet path').length"), len(strokes)
 
-    # The only shapes that are filled are the white paper and the heads of two pins.
-    assert len([shape for shape in fills if abs(shape[-1] - shape[0]) < across]) == 2, fills
+    # Only the heads of two pins are filled with ink. A dark page behind the print would show at an edge.
+    assert len([shape for color, shape in fills if color != [1, 1, 1]]) == 2, fills
 
 
 def check_button(browser):

@@ -34,6 +34,14 @@ test "the whole sheet and the pads are on the first screen, on a phone and on a 
   for box in tab.bounding_boxes(css("#sheet, .pads")) { expect box.y + box.height <= F64(height) }
 }
 
+test "on a laptop, all of the print's controls are on the first screen" {
+  tab = open_tab("/")
+  tab.resize(1440, 900)
+  tab.click("Print")
+  controls = tab.bounding_box(css(".controls .sizing"))
+  expect controls.y + controls.height <= 900.0
+}
+
 test "the page survives someone who presses things at random" {
   set_time_limit(120s)
   tab = open_tab("/")
