@@ -24,10 +24,35 @@ pub fn enlarge(courtship: Courtship, width: Int) -> Enlargement? {
 
 // Returns the millimeters to a unit of the pond, for lace whose points are at these distances.
 fn scale_for(distances: [F64], width: Int) -> F64 {
-  var reach = 0.0
-  for distance in distances { reach = max(reach, distance) }
+  // Cut off at the bank, all of it is inside the circle of that width, and some of it is on that
+  // circle.
+  spec radius = F64(width) / 2.0
+  spec is_lace = distances.all(far => 0.0 <= far <= 1e6) and distances.any(far => far >= 0.001)
+  claim if is_lace and 40 <= width <= 195 {
+    (every far in distances { min(far, 460.0) * result <= radius + 1e-6 })
+      and (any far in distances { min(far, 460.0) * result >= radius - 1e-6 })
+  }
 
-  F64(width) / 2.0 / min(reach, pond_radius)
+  var reach = 0.0
+  for at, distance in distances {
+    invariant if is_lace {
+      0.0 <= reach <= 1e6
+        and distances[..at].all(far => far <= reach)
+        and (reach == 0.0 or distances.any(far => far == reach))
+    }
+
+    reach = max(reach, distance)
+  }
+
+  scale_to_fit(min(reach, pond_radius), width)
+}
+
+fn scale_to_fit(reach: F64, width: Int) -> F64 {
+  claim if 0.001 <= reach <= 460.0 and 40 <= width <= 195 {
+    (reach * result).is_near(F64(width) / 2.0, 1e-9) and 0.0 < result <= 1e5
+  }
+
+  F64(width) / 2.0 / reach
 }
 
 // Nothing is rounded here, since the whole lace can be a tenth of a unit across.
