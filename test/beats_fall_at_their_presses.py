@@ -89,9 +89,19 @@ def check_every_way_and_delay(browser):
     expect_rhythms(browser, taps, ["0.00, 1.00 s", "0.50, 1.20 s"], delays=[0, 0, 7, 7])
 
 
+def check_the_print(browser):
+    """The first tap has the whole blueprint to draw, so the second has to wait."""
+    for way in "f", "finger on .pad-call":
+        open_finished_rosette(browser)
+        click(browser, "[role=tab]:last-child")
+        assert browser.call("() => document.querySelector('#sheet').classList.contains('print')")
+        expect_rhythms(browser, [(way, 0), ("j", 0.1)], ["0.00 s", "0.10 s"])
+
+
 def check(browser, _):
     check_every_way_and_delay(browser)
     check_the_opening_page(browser)
+    check_the_print(browser)
 
 
 run_in_chromium(check)
