@@ -39,6 +39,7 @@ task lose_grips {
 pub view Board() {
   live title = titles.tidy(studio.title)
 
+  // It takes no focus of its own, or tapping by key after a click on it would draw a ring round it.
   <tabs.Panel
     id="views"
     class="board"
