@@ -1,18 +1,20 @@
 // A courtship as text for an address, such as "0.300_1800_-138.-238.138.-238_12.3_For Jo". Its
 // parts are the call, the answer, the starting places, the dance and the title. A title may hold
-// anything, so an unusual framing goes on the end of the dance, as in "12.3.print.card.90".
+// anything, so an unusual framing goes on the end of the dance, as in "12.3.print.card.90". Its
+// width is always in millimeters, and is followed by ".inches" if it's to be shown in those.
 import ./courtship { Courtship }
 import ./dance { Dance, Layers, Petals }
-import ./framing { Framing, Paper, View }
+import ./framing { Framing, Paper, Units, View }
 import ./pond { Coordinate, Place, Places }
 import ./rhythm { Rhythm }
 
 pub fn write(courtship: Courtship, title: Str, framed: Framing) -> Text {
   (call, answer) = (courtship.places.call, courtship.places.answer)
+  units = if framed.units == :millimeters { "" } else { ".{framed.units.name}" }
   frame = if framed == framing.usual {
     ""
   } else {
-    ".{framed.view.name}.{framed.paper.name}.{framed.width}"
+    ".{framed.view.name}.{framed.paper.name}.{framed.width}{units}"
   }
 
   parts: List<Text> = [
@@ -46,8 +48,14 @@ pub fn read(text: Str) -> (Courtship, Text, Framing)? {
 
 fn read_framing(words: [Str]) -> Framing? {
   if words.is_empty() { return framing.usual }
-  [view, paper, width] = words else return none
-  Framing.checked(try View.from_name(view), try Paper.from_name(paper), try width.to_int())
+  [view, paper, width, ..] = words else return none
+  units = match words[3..] {
+    [] => Units.millimeters
+    [name] => try Units.from_name(name)
+    else => return none
+  }
+
+  Framing.checked(try View.from_name(view), try Paper.from_name(paper), try width.to_int(), units)
 }
 
 fn place(x: Int, y: Int) -> Place? { Place { x: try Coordinate.of(x), y: try Coordinate.of(y) } }

@@ -9,9 +9,9 @@ test "a link that's cut short or out of range is refused" {
 }
 
 test "an older link has the usual framing, whatever its title" {
-  title = each("A4_100_print", "print.card.90", ".print.card.90", "_", "")
+  title = each("A4_100_print", "print.card.90", ".print.card.90", "_", "", "inches")
   (_, linked_title, framed) = read("0_0_-120.0.120.0_6.2_{title}") else panic("a good link")
-  expect linked_title == title and Framing.checked(:blueprint, :a4, 160) == framed
+  expect linked_title == title and Framing.checked(:blueprint, :a4, 160, :millimeters) == framed
 }
 
 test "a link with an unknown view or paper, or an impossible width, is refused" {
@@ -26,6 +26,23 @@ test "a link with an unknown view or paper, or an impossible width, is refused" 
     "sketch.a4.90",
     "",
   )
+  expect read("0_0_-120.0.120.0_6.2.{frame}") is none
+}
+
+test "a link names its units only if they're inches, and a title is never taken for them" {
+  (frame, view, units) = each(
+    ("print.a4.160", View.print, Units.millimeters),
+    ("print.a4.160.inches", View.print, Units.inches),
+    ("blueprint.a4.160.inches", View.blueprint, Units.inches),
+  )
+  address = "0_0_-120.0.120.0_6.2.{frame}_{each("inches", ".inches", "Jo")}"
+  (courtship, title, framed) = read(address) else panic("a good link")
+  expect Framing.checked(view, :a4, 160, units) == framed
+  expect write(courtship, title, framed) == address
+}
+
+test "a link with unknown units is refused" {
+  frame = each("print.a4.160.feet", "print.a4.160.", "print.a4.160.inches.inches", "inches")
   expect read("0_0_-120.0.120.0_6.2.{frame}") is none
 }
 

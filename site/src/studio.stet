@@ -136,5 +136,5 @@ pub fn show(view: View) {
 pub fn choose_paper(paper: Paper) { @framed.change_paper(paper) }
 
 pub fn choose_width(width: Int) {
-  @framed = Framing.checked(@framed.view, @framed.paper, width) else return
+  @framed = Framing.checked(@framed.view, @framed.paper, width, @framed.units) else return
 }
