@@ -10,7 +10,7 @@ pub type Trail = List<Vec2<F64>>
 // These are in millimeters from the pond's center. The trails still have to be cut off at the bank.
 pub data Enlargement { trails: List<Trail>, bank: F64 }
 
-pub fn enlarge(courtship: Courtship, width: Int) -> Enlargement? {
+pub fn enlarge(courtship: Courtship, width: F64) -> Enlargement? {
   claim (result is none) == courtship.petal().is_empty()
 
   if courtship.petal().is_empty() { return none }
@@ -23,12 +23,12 @@ pub fn enlarge(courtship: Courtship, width: Int) -> Enlargement? {
 }
 
 // Returns the millimeters to a unit of the pond, for lace whose points are at these distances.
-fn scale_for(distances: [F64], width: Int) -> F64 {
+fn scale_for(distances: [F64], width: F64) -> F64 {
   // Cut off at the bank, all of it is inside the circle of that width, and some of it is on that
   // circle.
-  spec radius = F64(width) / 2.0
+  spec radius = width / 2.0
   spec is_lace = distances.all(far => 0.0 <= far <= 1e6) and distances.any(far => far >= 0.001)
-  claim if is_lace and 40 <= width <= 195 {
+  claim if is_lace and 40.0 <= width <= 196.0 {
     (every far in distances { min(far, 460.0) * result <= radius + 1e-6 })
       and (any far in distances { min(far, 460.0) * result >= radius - 1e-6 })
   }
@@ -47,12 +47,12 @@ fn scale_for(distances: [F64], width: Int) -> F64 {
   scale_to_fit(min(reach, pond_radius), width)
 }
 
-fn scale_to_fit(reach: F64, width: Int) -> F64 {
-  claim if 0.001 <= reach <= 460.0 and 40 <= width <= 195 {
-    (reach * result).is_near(F64(width) / 2.0, 1e-9) and 0.0 < result <= 1e5
+fn scale_to_fit(reach: F64, width: F64) -> F64 {
+  claim if 0.001 <= reach <= 460.0 and 40.0 <= width <= 196.0 {
+    (reach * result).is_near(width / 2.0, 1e-9) and 0.0 < result <= 1e5
   }
 
-  F64(width) / 2.0 / reach
+  width / 2.0 / reach
 }
 
 // Nothing is rounded here, since the whole lace can be a tenth of a unit across.

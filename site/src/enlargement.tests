@@ -1,6 +1,6 @@
 import ./link
 
-fn enlarged(address: Str, width: Int) -> Enlargement? {
+fn enlarged(address: Str, width: F64) -> Enlargement? {
   (courtship, _, _) = link.read(address) else panic("not a link")
   enlarge(courtship, width)
 }

@@ -25,8 +25,24 @@ claim every paper: Paper {
   F64(paper.widest()) <= paper.width - 20.0 < F64(paper.widest() + 1)
 }
 
-pub type Units = millimeters | inches
+// A width is stated in whole steps, which are millimeters or tenths of an inch.
+pub table Units | symbol: Str | microns_to_a_step: Int {
+  millimeters   | "mm"        | 1000
+  inches        | "in"        | 2540
+}
 
+fn Units.nearest_steps(self, millimeters: Int) -> Int {
+  (1000 * millimeters + @microns_to_a_step / 2) / @microns_to_a_step
+}
+
+pub fn Units.figure(self, steps: Int) -> Text {
+  match self {
+    :millimeters => "{steps}"
+    :inches => "{steps / 10}.{steps % 10}"
+  }
+}
+
+// The width is the one that was chosen, in millimeters whatever the units.
 pub type Framing {
   pub view: View,
   pub readonly paper: Paper,
@@ -52,4 +68,14 @@ pub fn Framing.change_paper(edit self, paper: Paper) {
   claim @width == if old @width <= paper.widest() { old @width } else { paper.widest() }
 
   self = Framing { ..self, paper, width: min(@width, paper.widest()) }
+}
+
+pub fn Framing.steps(self) -> Int { @units.nearest_steps(@width) }
+
+pub fn Framing.stated_width(self) -> Text { "{@units.figure(@steps())} {@units.symbol}" }
+
+// The nearest tenth of an inch can be 1.27 mm from the chosen width, which a ruler would show. So
+// the lace is drawn at the width that's stated, as far as the paper has room.
+pub fn Framing.drawn_width(self) -> F64 {
+  min(F64(@steps() * @units.microns_to_a_step) / 1000.0, @paper.width - 20.0)
 }

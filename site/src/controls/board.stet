@@ -53,7 +53,8 @@ pub view Board() {
         title={@title}
         courtship={studio.courtship}
         paper={studio.framed.paper}
-        width={studio.framed.width}
+        width={studio.framed.drawn_width()}
+        stated_width={studio.framed.stated_width()}
       />
     } else {
       <Sheet title={@title} courtship={studio.courtship} instant={playback.instant}/>

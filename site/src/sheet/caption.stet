@@ -7,7 +7,7 @@ import ../titles
 import ./ink
 import ./title_block { across, ruler, times }
 
-pub view Caption(title: Str, courtship: Courtship, width: Int?) {
+pub view Caption(title: Str, courtship: Courtship, width: Str?) {
   <g id="title-block" fill={ink.print} font-size="12">
     <text
       id="title"
@@ -24,8 +24,8 @@ pub view Caption(title: Str, courtship: Courtship, width: Int?) {
     <Staff voice={:answer} rhythm={courtship.answer} top={132}/>
     <path d="M-240 168H240" stroke={ink.print} stroke-width="0.6"/>
     <text x="-240" y="187" letter-spacing="2">"WHERE TWO RIPPLES MEET"</text>
-    if width is some(millimeters) {
-      <text id="width" x="240" y="187" text-anchor="end">"{millimeters} mm across"</text>
+    if width is some(stated) {
+      <text id="width" x="240" y="187" text-anchor="end">"{stated} across"</text>
     }
   </g>
 }

@@ -25,7 +25,7 @@ table layout(paper: Paper) -> Layout {
   :card   => Layout { center_y: 66.0, caption_y: 128.0, caption_scale: 0.2 }
 }
 
-pub view Print(title: Str, courtship: Courtship, paper: Paper, width: Int) {
+pub view Print(title: Str, courtship: Courtship, paper: Paper, width: F64, stated_width: Str) {
   live enlarged = enlargement.enlarge(courtship, width)
   live laid = layout(paper)
 
@@ -46,11 +46,11 @@ pub view Print(title: Str, courtship: Courtship, paper: Paper, width: Int) {
     <rect width={paper.width} height={paper.height} fill={ink.white}/>
     if @enlarged is some(enlarged) {
       <g id="ornament" transform="translate({paper.width / 2.0} {@laid.center_y})">
-        <Lace courtship={courtship} enlarged={enlarged} width={F64(width)}/>
+        <Lace courtship={courtship} enlarged={enlarged} width={width}/>
       </g>
     }
     <g transform="translate({paper.width / 2.0} {@laid.caption_y}) scale({@laid.caption_scale})">
-      <Caption title={title} courtship={courtship} width={@enlarged.map(_ => width)}/>
+      <Caption title={title} courtship={courtship} width={@enlarged.map(_ => stated_width)}/>
     </g>
   </svg>
 }

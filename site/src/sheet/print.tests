@@ -112,14 +112,29 @@ test "any courtship is printed as the model has it, at the stated width" (seed: 
   expect_print(any_model(edit dice), paper, 40 + dice.below(most - 39))
 }
 
+test "in inches too, any courtship is printed at the stated width" (seed: u64) {
+  set_time_limit(120s)
+  var dice = random.new(seed)
+  (paper, most, room) =
+    [("a4", 190, 190.0), ("letter", 195, 195.9), ("card", 107, 107.0)][dice.below(3)]
+  width = 40 + dice.below(most - 39)
+  inches = (F64(width) / 25.4).round_to(1)
+  drawn = min(inches * 25.4, room)
+  expect_framed(any_model(edit dice), "{paper}.{width}.inches", "{inches.to_fixed(1)} in", drawn)
+}
+
 fn expect_print(expected: Model, paper: Str, width: Int) {
-  tab = open_tab("{expected.address()}.print.{paper}.{width}")
+  expect_framed(expected, "{paper}.{width}", "{width} mm", F64(width))
+}
+
+fn expect_framed(expected: Model, frame: Str, stated: Str, width: F64) {
+  tab = open_tab("{expected.address()}.print.{frame}")
   expect tab.count(css(".print")) == 1 and tab.count(css("#sheet .lace")) == expected.exchanges()
   if expected.exchanges() == 0 { return }
-  expect tab.texts(css("#width")) == ["{width} mm across"]
+  expect tab.texts(css("#width")) == ["{stated} across"]
 
   // The lace is shrunk back onto the pond, where it may be out by a tenth of a printed millimeter.
-  scale = F64(width) / 2.0 / expected.reach()
+  scale = width / 2.0 / expected.reach()
   tolerance = 0.1 / scale
   var farthest = 0.0
   for exchange in 0..expected.exchanges() {
@@ -134,23 +149,25 @@ fn expect_print(expected: Model, paper: Str, width: Int) {
   }
 
   bank = number(read(tab, "#bank circle", "r"))
-  expect (2.0 * min(farthest, bank)).is_near(F64(width), 0.01)
+  expect (2.0 * min(farthest, bank)).is_near(width, 0.01)
   expect bank.is_near(460.0 * scale, 0.1) or min(bank, 460.0 * scale) > farthest + 1.0
 }
 
 test "the fullest title block fits on each paper, clear of the widest lace, in legible lettering" {
-  (paper, paper_width, width) =
-    each(("a4", 210.0, 190), ("letter", 215.9, 195), ("card", 127.0, 107))
+  (frame, paper_width, width) = each(
+    ("a4.190", 210.0, 190.0),
+    ("letter.195", 215.9, 195.0),
+    ("letter.195.inches", 215.9, 195.58),
+    ("card.107", 127.0, 107.0),
+  )
   letter = each("W", "水")
   beats = "0.700.1400.2100.2800.3500.4200.5000"
-  tab = open_tab(
-    "/#{beats}_{beats}_-200.-280.200.-280_5.1.print.{paper}.{width}_{letter.repeat(30)}"
-  )
+  tab = open_tab("/#{beats}_{beats}_-200.-280.200.-280_5.1.print.{frame}_{letter.repeat(30)}")
   (sheet, block) = (tab.bounding_box(css("#sheet")), tab.bounding_box(css("#title-block")))
   millimeter = sheet.width / paper_width
   center = placed(read(tab, "#ornament", "transform"), vec2(0.0, 0.0))
-  expect center.x == paper_width / 2.0 and center.y - F64(width) / 2.0 >= 10.0
-  expect block.y > sheet.y + (center.y + F64(width) / 2.0 + 5.0) * millimeter
+  expect center.x == paper_width / 2.0 and center.y - width / 2.0 >= 10.0
+  expect block.y > sheet.y + (center.y + width / 2.0 + 5.0) * millimeter
   expect block.y + block.height < sheet.y + sheet.height - 10.0 * millimeter
   expect (block.x + block.width / 2.0).is_near(sheet.x + sheet.width / 2.0, millimeter)
   expect block.width < sheet.width - 20.0 * millimeter
