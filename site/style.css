@@ -64,7 +64,7 @@ header p { margin-top: 0.3rem; color: var(--pale) }
 }
 
 .controls, .controls > section { display: grid; grid-template-columns: minmax(0, 1fr); align-content: start }
-.controls { gap: clamp(0.7rem, 14vh - 6.5rem, 2.5rem) }
+.controls { container-type: inline-size; gap: clamp(0.7rem, 14vh - 6.5rem, 2.5rem) }
 .controls > section { gap: 0.5rem }
 
 h2 {

@@ -12,7 +12,7 @@ pub table Paper | label: Str | width: F64 | height: F64 {
   card          | "Card"     | 127.0      | 177.8
 }
 
-pub const narrowest = 40
+const narrowest = 40
 
 pub table Paper.widest(self) -> Int {
   :a4     => 190
@@ -26,9 +26,9 @@ claim every paper: Paper {
 }
 
 // A width is stated in whole steps, which are millimeters or tenths of an inch.
-pub table Units | symbol: Str | microns_to_a_step: Int {
-  millimeters   | "mm"        | 1000
-  inches        | "in"        | 2540
+pub table Units | label: Str    | symbol: Str | microns_to_a_step: Int {
+  millimeters   | "Millimeters" | "mm"        | 1000
+  inches        | "Inches"      | "in"        | 2540
 }
 
 fn Units.nearest_steps(self, millimeters: Int) -> Int {
@@ -71,6 +71,15 @@ pub fn Framing.change_paper(edit self, paper: Paper) {
 }
 
 pub fn Framing.steps(self) -> Int { @units.nearest_steps(@width) }
+pub fn Framing.fewest_steps(self) -> Int { @units.nearest_steps(narrowest) }
+pub fn Framing.most_steps(self) -> Int { @units.nearest_steps(@paper.widest()) }
+
+// The last tenth of an inch can be past the paper's widest millimeter, which then stands for it.
+pub fn Framing.change_width(edit self, steps: Int) {
+  if steps < @fewest_steps() or steps > @most_steps() { return }
+  nearest = (steps * @units.microns_to_a_step + 500) / 1000
+  self = Framing { ..self, width: min(nearest, @paper.widest()) }
+}
 
 pub fn Framing.stated_width(self) -> Text { "{@units.figure(@steps())} {@units.symbol}" }
 

@@ -25,5 +25,5 @@ pub fn work_on(tab: BrowserTab) -> List<Text> { tab.texts(css("#dimension, #titl
 
 // The paper that's chosen, and the width that the print states.
 pub fn framing_on(tab: BrowserTab) -> List<Text> {
-  tab.texts(css(".sizing [aria-pressed=true]")) + tab.texts(css("#width"))
+  tab.texts(css("[aria-label=Paper] [aria-pressed=true]")) + tab.texts(css("#width"))
 }

@@ -99,3 +99,14 @@ test "a print with no lace can be saved, and a print's name ends in -print" {
   expect tab.downloads().map(file => file.name) == ["{name}.svg", "{name}.png"]
   expect tab.downloads()[0].text().contains("4.00 s")
 }
+
+test "a print's files give its width in inches, and keep their names and sizes" {
+  tab = open_tab("/#0.300_1800_-138.-238.138.-238_12.3.print.card.94_For%20Jo")
+  for control in ["Inches", "Save SVG", "Save PNG"] { tab.click(control) }
+  expect becomes_true(30s, () => tab.downloads().size == 2)
+  expect tab.downloads().map(file => file.name) == ["for-jo-print.svg", "for-jo-print.png"]
+  (svg, picture) = (tab.downloads()[0].text(), tab.downloads()[1].body)
+  expect tab.texts(css("#width")) == ["3.7 in across"] and svg.contains(">3.7 in across<")
+  expect svg.contains(`width="127mm"`) and svg.contains(`height="177.8mm"`)
+  expect picture.be32(16) == 1500 and picture.be32(20) == 2100 and picture.be32(41) == 11_811
+}

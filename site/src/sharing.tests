@@ -118,9 +118,9 @@ test "the paper and width outlast a reload on the blueprint" {
   expect framing_on(tab) == ["Letter", "161 mm across"]
 }
 
-test "a link with an unknown paper or an impossible width leaves the sheet as it was" {
+test "a link with an unknown paper or units, or an impossible width, leaves the sheet as it was" {
   tab = open_tab("/#0_0_-100.0.100.0_5.1.print.card.90")
-  tab.visit("/#0_900_-100.0.100.0_5.1.print.{each("a3.90", "card.108", "a4.39")}")
+  tab.visit("/#0_900_-100.0.100.0_5.1.print.{each("a3.90", "card.108", "a4.39", "a4.90.feet")}")
   expect tab.is_visible("That link doesn't hold a whole courtship.")
   expect framing_on(tab) == ["Card", "90 mm across"] and rhythms_on(tab) == ["0.00 s", "0.00 s"]
 }
@@ -161,4 +161,38 @@ test "Undo and Redo pass a link that changes only the paper and width" {
     wait(400ms)
     expect tab.address() == address
   }
+}
+
+test "a link carries inches from the blueprint" {
+  mine = open_tab("/#0.300_1800_-138.-238.138.-238_12.3.print.card.94_For%20Jo")
+  for control in ["Inches", "Blueprint", "Copy link"] { mine.click(control) }
+  (_, fragment) = (mine.copied() else "").cut('#')
+  tab = open_tab("/#{fragment else ""}", browser: "friend")
+  expect tab.count(css(".print")) == 0 and tab.texts(css("#dimension")) == ["55 mm"]
+  tab.click("Print")
+  expect framing_on(tab) == ["Card", "3.7 in across"] and tab.texts(css("#title")) == ["For Jo"]
+}
+
+test "inches outlast a reload in both views, with the usual paper and width" {
+  tab = open_tab("/")
+  for control in ["Print", "Inches", each("Print", "Blueprint")] { tab.click(control) }
+  wait(500ms)
+  tab.reload()
+  tab.click("Print")
+  expect framing_on(tab) == ["A4", "6.3 in across"]
+}
+
+test "Undo leaves the units alone, unless it passes a link" {
+  tab = open_tab("/")
+  tab.click("Print")
+  opening_work = work_on(tab)
+  tab.press_in("Answer beat 1", "right")
+  tab.click("Inches")
+  expect work_on(tab) != opening_work
+  tab.click("Undo")
+  expect work_on(tab) == opening_work and framing_on(tab) == ["A4", "6.3 in across"]
+  tab.visit("/#0_0_-100.0.100.0_5.1.print.a4.160_inches")
+  expect tab.texts(css("#title, #width")) == ["inches", "160 mm across"]
+  tab.click("Undo")
+  expect work_on(tab) == opening_work and framing_on(tab) == ["A4", "6.3 in across"]
 }

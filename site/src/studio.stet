@@ -1,7 +1,7 @@
 // The courtship that's on the board, and the earlier ones that Undo brings back.
 import extra/undo { History }
 import ./courtship { Courtship }
-import ./framing { Framing, Paper, View }
+import ./framing { Framing, Paper, Units, View }
 import ./playback
 import ./studies
 
@@ -135,6 +135,6 @@ pub fn show(view: View) {
 
 pub fn choose_paper(paper: Paper) { @framed.change_paper(paper) }
 
-pub fn choose_width(width: Int) {
-  @framed = Framing.checked(@framed.view, @framed.paper, width, @framed.units) else return
-}
+pub fn choose_units(units: Units) { @framed.units = units }
+
+pub fn choose_width(steps: Int) { @framed.change_width(steps) }
