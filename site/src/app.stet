@@ -2,6 +2,7 @@ import widgets/toasts { ToastList }
 import widgets/tooltips { Tooltips }
 import ./controls/board { Board }
 import ./controls/gallery { Gallery }
+import ./controls/hint { Hint }
 import ./controls/history { HistoryButtons }
 import ./controls/keepsake { Keepsake }
 import ./controls/lanes { Lanes }
@@ -41,9 +42,7 @@ view Page() {
       <section>
         <div class="heading"><h2>"Nudge it"</h2><HistoryButtons/></div>
         <Lanes/>
-        <small>
-          "Drag a beat, the bar that ties them, or a starting mark on the pond. Click the ruler to add a beat, and double-click a beat to remove it."
-        </small>
+        <Hint/>
         <DanceSteps/>
         <Transport/>
       </section>

@@ -121,3 +121,37 @@ test "touching the print taps and moves nothing, even with a finger that was on 
   tab.press("j")
   expect rhythms_on(tab) == ["silent", "0.00 s"]
 }
+
+test "the hint under the beats says where the starting marks are" {
+  ruler = "Click the ruler to add a beat, and double-click a beat to remove it."
+  hints = [
+    "Drag a beat, the bar that ties them, or a starting mark on the pond. {ruler}",
+    "Drag a beat or the bar under it. The starting marks are on the blueprint. {ruler}",
+  ]
+  tab = open_tab("/")
+  expect hints.map(hint => tab.is_visible(hint)) == [true, false]
+  tab.click("Print")
+  expect hints.map(hint => tab.is_visible(hint)) == [false, true]
+}
+
+// If the page grew shorter while it was scrolled to its end, the pads would slide down the screen.
+test "switching views or units moves no pad, and leaves the page as long as it was" {
+  set_time_limit(120s)
+  tab = open_tab(small_print)
+  for (width, height) in [
+    (320, 740), (340, 740), (390, 800), (460, 800), (1024, 700), (1440, 900),
+  ] {
+    tab.resize(width, height)
+    tab.focus("Inches")
+    boxes = tab.bounding_boxes(css("main, .pads button, .hint"))
+    tab.press("enter")
+    expect tab.texts(css("#width")) == ["3.5 in across"]
+    expect tab.bounding_boxes(css("main, .pads button, .hint")) == boxes
+    tab.click("Millimeters")
+    tab.focus("Print")
+    printed = tab.bounding_boxes(css("main, .pads button, .hint"))
+    tab.press("left")
+    expect not is_print(tab) and tab.bounding_boxes(css("main, .pads button, .hint")) == printed
+    tab.press("right")
+  }
+}

@@ -1,0 +1,3 @@
+.hint { display: grid }
+small { grid-area: 1 / 1 }
+.unseen { visibility: hidden }
