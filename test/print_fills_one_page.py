@@ -12,7 +12,14 @@ import zlib
 sys.dont_write_bytecode = True
 from support.site import click, open_link, run_in_chromium
 
-PAPERS = [("a4", 210, 297, 160), ("letter", 215.9, 279.4, 195), ("card", 127, 177.8, 107)]
+# Each has the end of a link, the paper's size, and the width in words and in millimeters.
+PAPERS = [
+    ("a4.160", 210, 297, "160 mm", 160),
+    ("letter.195", 215.9, 279.4, "195 mm", 195),
+    ("card.107", 127, 177.8, "107 mm", 107),
+    ("card.94.inches", 127, 177.8, "3.7 in", 3.7 * 25.4),
+    ("letter.100.inches", 215.9, 279.4, "3.9 in", 3.9 * 25.4),
+]
 POINT = 25.4 / 72
 
 # The first of its five lines is upright, and as long as the width.
@@ -56,8 +63,8 @@ def marks_on(pdf):
     return strokes, fills, letters
 
 
-def check_paper(browser, paper, across, down, width):
-    open_link(browser, f"{FIVE_LINES}.print.{paper}.{width}", showing="mm across", pixels_to_a_unit=1)
+def check_paper(browser, paper, across, down, stated, width):
+    open_link(browser, f"{FIVE_LINES}.print.{paper}", showing=f"{stated} across", pixels_to_a_unit=1)
 
     # This leaves a toast showing, which mustn't be printed.
     click(browser, ".keepsake button:last-child")

@@ -11,11 +11,13 @@ from support.site import open_link, photograph_sheet, run_in_chromium, save
 PIXELS_TO_A_MILLIMETER = 300 / 25.4
 LARGEST = "0.110.350.720.1230.1800.2510.3300_400.930.1540.2110.2870.3420.4090.4500_-138.-238.138.-238_18.4"
 
-# Each has a link, the paper's pixels, and how far the ink may get past the circle of its width.
+# Each has a link, the width in it and in the title block, the paper's pixels, and how far the ink
+# may get past the circle of the stated width.
 PRINTS = {
-    "largest": (f"{LARGEST}.print.letter.195", (2550, 3300), 0.25),
-    "banked": ("0_0_-200.-280.200.-280_5.1.print.a4.184", (2480, 3508), 0.06),
-    "speck": ("0_1666_-100.0.0.0_5.1.print.card.107", (1500, 2100), 0.25),
+    "largest": (f"{LARGEST}.print.letter", "195", "195 mm", (2550, 3300), 0.25),
+    "banked": ("0_0_-200.-280.200.-280_5.1.print.a4", "184", "184 mm", (2480, 3508), 0.06),
+    "speck": ("0_1666_-100.0.0.0_5.1.print.card", "107", "107 mm", (1500, 2100), 0.25),
+    "inches": (f"{LARGEST}.print.card", "100.inches", "3.9 in", (1500, 2100), 0.25),
 }
 
 FIND_CENTER = """() => {
@@ -52,21 +54,22 @@ EXAMINE = """async ([width, height], [centerX, centerY, blockTop], ...sources) =
 }"""
 
 
-def check_print(browser, folder, title, link, pixels, overshoot):
-    open_link(browser, f"{link}_{title}", showing="mm across", pixels_to_a_unit=pixels[1] / 1200)
-    width = int(link.rpartition(".")[2])
+def check_print(browser, folder, title, link, chosen, stated, pixels, overshoot):
+    open_link(browser, f"{link}.{chosen}_{title}", f"{stated} across", pixels[1] / 1200)
+    figure, units = stated.split()
+    width = float(figure) * {"mm": 1, "in": 25.4}[units]
     center = [length * PIXELS_TO_A_MILLIMETER for length in browser.call(FIND_CENTER)]
     png = save(browser, "Save PNG", folder / f"{title}-print.png", "image/png")
     svg = save(browser, "SVG", folder / f"{title}-print.svg", "image/svg+xml")
     screen = photograph_sheet(browser)
-    open_link(browser, f"{link.rpartition('.')[0]}.{width - 1}_{title}", "mm across", pixels[1] / 1200)
+    open_link(browser, f"{link}.{round(width) - 1}_{title}", "mm across", pixels[1] / 1200)
     narrower = photograph_sheet(browser)
 
     browser.send("Page.navigate", url="about:blank")
     *files, other = browser.call(EXAMINE, pixels, center, screen, png, svg, narrower)
     for kind, found in zip(("PNG", "SVG"), files):
         radius = found["reach"] / PIXELS_TO_A_MILLIMETER
-        print(f"The {title} {kind} measures {2 * radius:.2f} mm for {width}: {found}")
+        print(f"The {title} {kind} measures {2 * radius:.2f} mm for {stated}: {found}")
         assert -0.1 < radius - width / 2 < overshoot and found["differences"] == 0
     assert files[0]["clear"] == 0
 
@@ -76,8 +79,8 @@ def check_print(browser, folder, title, link, pixels, overshoot):
 
 def check(browser, folder):
     browser.send("Browser.setDownloadBehavior", behavior="allow", downloadPath=str(folder))
-    for title, (link, pixels, overshoot) in PRINTS.items():
-        check_print(browser, folder, title, link, pixels, overshoot)
+    for title, details in PRINTS.items():
+        check_print(browser, folder, title, *details)
 
 
 run_in_chromium(check)
