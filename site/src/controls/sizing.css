@@ -9,5 +9,5 @@ span { width: 6ch; color: white; font-family: var(--lettering); text-align: end;
 @container (min-width: 28rem) {
   .sizing { height: 5.5rem }
   .sizing > button { flex: none }
-  .width { flex: 1 1 calc(100% - 11rem) }
+  .width { flex: 1 1 calc(100% - 11rem); min-width: 0 }
 }

@@ -1,4 +1,4 @@
-import test_tabs { BrowserTab, css, open_tab, wait }
+import test_tabs { BrowserTab, css, open_blank_tab, open_tab, wait }
 import ../helpers { framing_on, rhythms_on }
 
 with test_tabs
@@ -45,9 +45,13 @@ test "choosing a view, a paper or a width isn't a step, and Undo and Redo leave 
 }
 
 test "on any screen the controls fit, and a tap from among them moves no pad" {
-  (width, height) = each((320, 740), (390, 800), (490, 800), (768, 1024), (800, 400), (1440, 900))
-  tab = open_tab(small_print)
+  (width, height) = each((320, 740), (480, 800), (768, 1024), (800, 400), (1440, 900))
+  tab = open_blank_tab()
+
+  // A touch screen has larger buttons.
+  if each(false, true) { tab.add_touch_screen() }
   tab.resize(width, height)
+  tab.visit(small_print)
   tab.focus("Width")
   (room, pads) = (tab.bounding_box(css(".sizing")), tab.bounding_box(css(".pads")))
   controls = tab.bounding_boxes(css(".sizing > *"))
