@@ -70,12 +70,21 @@ pub fn Framing.change_paper(edit self, paper: Paper) {
   self = Framing { ..self, paper, width: min(@width, paper.widest()) }
 }
 
-pub fn Framing.steps(self) -> Int { @units.nearest_steps(@width) }
+pub fn Framing.steps(self) -> Int {
+  claim if @units == :millimeters { result == @width }
+  claim if @units == :inches { -127 <= 254 * result - 100 * @width <= 127 }
+
+  @units.nearest_steps(@width)
+}
+
 pub fn Framing.fewest_steps(self) -> Int { @units.nearest_steps(narrowest) }
 pub fn Framing.most_steps(self) -> Int { @units.nearest_steps(@paper.widest()) }
 
 // The last tenth of an inch can be past the paper's widest millimeter, which then stands for it.
 pub fn Framing.change_width(edit self, steps: Int) {
+  claim if @fewest_steps() <= steps <= @most_steps() { @steps() == steps } else { self == old self }
+  claim @view == old @view and @paper == old @paper and @units == old @units
+
   if steps < @fewest_steps() or steps > @most_steps() { return }
   nearest = (steps * @units.microns_to_a_step + 500) / 1000
   self = Framing { ..self, width: min(nearest, @paper.widest()) }
@@ -86,5 +95,12 @@ pub fn Framing.stated_width(self) -> Text { "{@units.figure(@steps())} {@units.s
 // The nearest tenth of an inch can be 1.27 mm from the chosen width, which a ruler would show. So
 // the lace is drawn at the width that's stated, as far as the paper has room.
 pub fn Framing.drawn_width(self) -> F64 {
+  claim if @units == :millimeters { result == F64(@width) }
+
+  // A ruler agrees with the stated tenths of an inch, and the lace leaves 20 mm of the paper.
+  claim if @units == :inches { result.is_near(F64(254 * @steps()) / 100.0, 0.5) }
+  claim 40.0 <= result <= @paper.width - 20.0 and result <= 196.0
+
+  if @units == :millimeters { return F64(@width) }
   min(F64(@steps() * @units.microns_to_a_step) / 1000.0, @paper.width - 20.0)
 }
