@@ -32,11 +32,11 @@ def serve(folder):
     return f"http://127.0.0.1:{server.server_port}/"
 
 
-def open_link(browser, link, showing, pixels_to_a_unit=3):
+def open_link(browser, link, showing, pixels_to_a_unit=3, window=(1800, 1232)):
     """Opens a courtship afresh, and waits until the page has the text `showing`."""
     browser.send(
         "Emulation.setDeviceMetricsOverride",
-        width=1800, height=1232, deviceScaleFactor=pixels_to_a_unit, mobile=False,
+        width=window[0], height=window[1], deviceScaleFactor=pixels_to_a_unit, mobile=False,
     )
     browser.send("Page.navigate", url="about:blank")
 
