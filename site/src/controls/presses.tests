@@ -52,3 +52,26 @@ test "a finger's tap on the bare ruler adds a beat" {
   touch(tab, along(tab, 4000), on_pins)
   expect answer_on(tab) == "1.80, 2.10, 2.40, 2.70, 3.00, 4.00 s"
 }
+
+test "a held beat is let go when anything else changes its rhythm" {
+  key = each("f", "b", "ctrl+z")
+  tab = open_phone("/#{each("2500", "2500.3000.3500.4000.4500")}_0_-138.-238.138.-238_5.1")
+  (call, x) = (css("#lane-call"), along(tab, 2500))
+  tab.finger_down(call, x, on_pins)
+  tab.press(key)
+  replaced = rhythms_on(tab)
+  expect not replaced[0].contains("2.50")
+  tab.finger_move(call, x + 10.0, on_pins)
+  tab.finger_up()
+  expect rhythms_on(tab) == replaced
+}
+
+test "a finger that rests on a beat doesn't move it, while another drags" {
+  tab = open_phone("/#1000_3000_-138.-238.138.-238_5.1")
+  (call, resting) = (css("#lane-call"), along(tab, 1000))
+  tab.finger_down(call, resting, on_pins)
+  tab.finger_down(lane, along(tab, 3000), on_pins, finger: 2)
+  tab.finger_move(lane, along(tab, 4000), on_pins, finger: 2)
+  tab.finger_move(call, resting + 1.0, on_pins)
+  expect rhythms_on(tab) == ["1.00 s", "4.00 s"]
+}
