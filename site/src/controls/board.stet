@@ -15,7 +15,7 @@ import ../titles
 const to_body = 55.0
 
 // A press that wanders fewer pixels than this is a tap, however large the sheet is drawn.
-const slack = 8.0
+pub const slack = 8.0
 
 data Grip {
   voice: Voice,

@@ -1,14 +1,25 @@
 // Both rhythms on a ruler, where their beats can be nudged, added and removed.
 import icons { Icon }
+import vectors { Vec2, vec2 }
 import widgets/toasts
 import ../playback
 import ../pond { Voice }
-import ../rhythm { Beat, bar_length, most_beats, seconds }
+import ../rhythm { Beat, Rhythm, bar_length, most_beats, seconds }
 import ../studio
+import ./board { slack }
 
-// A pin moves one beat, and the tie under the pins moves them all.
-type Handle = pin(index: Int) | tie
-data Grip { handle: Handle, client_x: F64, time: Int }
+// A pin moves one beat, the tie under the pins moves them all, and the bare ruler moves none.
+type Handle = pin(index: Int) | tie | ruler
+data Grip { handle: Handle, from: Vec2<F64>, time: Int, is_drag: Bool = false }
+data Tap { voice: Voice, handle: Handle }
+
+// A press on a pin or the tie is a drag once it has gone this many pixels along the ruler.
+const shortest_nudge = 2.0
+
+// What the last two presses tapped, or none for a drag. A browser counts a short drag as a click
+// too, on whatever is under it by then, so a click is believed only if these agree.
+var earlier_tap: Tap? = none
+var latest_tap: Tap? = none
 
 pub view Lanes() {
   <div class="lanes" role="group" aria-label="Beats" tabindex="-1">
@@ -27,42 +38,57 @@ pub view Lanes() {
 view Lane(voice: Voice) {
   // What each pointer is holding, by its id.
   var grips = Map<Int, Grip>()
-  var added_at: F64? = none
+
+  // The rhythm that a drag has just left.
+  var as_dragged: Rhythm? = none
   live beats = studio.courtship.rhythm(voice).beats
 
-  // A handle that's taken away in the middle of a drag never hears that it was let go.
+  // If anything but a drag changes the rhythm, what was being held may be another beat, or gone.
   task lose_grips {
-    restart on @beats.size
+    restart on @beats
 
-    @grips.clear()
+    if @as_dragged.take() != studio.courtship.rhythm(voice) { @grips.clear() }
   }
 
   fn take_hold(handle: Handle, time: Int, event: PointerEvent) {
+    @earlier_tap = @latest_tap.take()
     if event.button == 0 {
-      @grips[event.id] = Grip { handle, client_x: event.client_x, time }
+      @grips[event.id] = Grip { handle, from: vec2(event.client_x, event.client_y), time }
     }
   }
 
   fn follow(event: PointerEvent) {
     held = @grips.get(event.id) else return
-    moved = event.client_x - held.client_x
-    if moved.abs() < 2.0 and not studio.is_dragging { return }
-    time = F64(held.time) + moved / event.width * F64(bar_length)
+    moved = vec2(event.client_x, event.client_y) - held.from
+    is_far = if held.handle == :ruler {
+      moved.length() >= slack
+    } else {
+      moved.x.abs() >= shortest_nudge
+    }
+
+    if not is_far and not held.is_drag { return }
+    @grips[event.id] = Grip { ..held, is_drag: true }
+    time = F64(held.time) + moved.x / event.width * F64(bar_length)
     move(voice, held.handle, studio.courtship.snap(voice, time))
+    @as_dragged = studio.courtship.rhythm(voice)
+  }
+
+  fn release(event: PointerEvent) {
+    held = @grips.swap_remove(event.id) else return
+    if not held.is_drag { @latest_tap = Tap { voice, handle: held.handle } }
   }
 
   fn add(event: PointerEvent) {
+    if @latest_tap != (Tap { voice, handle: :ruler }) { return }
     time = studio.courtship.snap(voice, event.x / event.width * F64(bar_length))
     beat = Beat.of(time) else return
     if @beats.size == most_beats { toasts.show("A strider remembers only {most_beats} beats.") }
     studio.revise((edit it) => { _ = it.rhythm(voice).add(beat) })
-    @added_at = event.time_stamp
   }
 
-  // A double click on the bare ruler shouldn't remove the beat that its first click added.
-  fn double_click(index: Int, event: PointerEvent) {
-    if @added_at is some(added) and event.time_stamp - added < 600.0 { return }
-    remove(voice, index)
+  fn double_click(index: Int) {
+    tap = Tap { voice, handle: :pin(index) }
+    if @earlier_tap == tap and @latest_tap == tap { remove(voice, index) }
   }
 
   <span class="name voice-{voice.name}">{voice.label}</span>
@@ -71,8 +97,9 @@ view Lane(voice: Voice) {
     class="lane voice-{voice.name}"
     role="presentation"
     on.click={if event.target_is_self { add(event) }}
+    on.pointerdown={if event.target_is_self { take_hold(:ruler, 0, event) }}
     on.pointermove={follow(event)}
-    on.pointerup={_ = @grips.swap_remove(event.id)}
+    on.pointerup={release(event)}
     on.pointercancel={_ = @grips.swap_remove(event.id)}
   >
     if @beats.size > 1 {
@@ -93,7 +120,7 @@ view Lane(voice: Voice) {
         time={beat}
         on.pointerdown={take_hold(:pin(index), beat, event)}
         on.step={move(voice, :pin(index), value)}
-        on.dblclick={double_click(index, event)}
+        on.dblclick={double_click(index)}
         on.keydown={if event.key is "Delete" | "Backspace" { remove(voice, index) }}
       />
     }
@@ -144,6 +171,7 @@ fn move(voice: Voice, handle: Handle, time: Int) {
     match handle {
       :pin(index) => if index < held.beats.size { held.nudge(index, time) }
       :tie => held.start_at(time.clamp(0, bar_length))
+      :ruler => {}
     }
   })
 }

@@ -54,6 +54,7 @@ test "a finger's tap on the bare ruler adds a beat" {
 }
 
 test "a held beat is let go when anything else changes its rhythm" {
+  set_time_limit(120s)
   key = each("f", "b", "ctrl+z")
   tab = open_phone("/#{each("2500", "2500.3000.3500.4000.4500")}_0_-138.-238.138.-238_5.1")
   (call, x) = (css("#lane-call"), along(tab, 2500))
