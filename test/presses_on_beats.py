@@ -90,6 +90,25 @@ def check_the_opening_study(browser):
     assert hand.beats()[ANSWER] == [1800, 2100, 2400, 2700], hand.beats()
 
 
+def check_two_close_calls(browser):
+    hand = Hand(browser, LAPTOP, f"1000.1080_2000{PLACES}")
+    for pressed, left in (1000, 1080), (1080, 1000):
+        hand.start_over()
+        hand.press(CALL, pressed)
+        hand.press(CALL, pressed)
+        assert hand.beats()[CALL] == [left], hand.beats()
+
+    for slide, call in (-40, [490, 1080]), (40, [1000, 1080]):
+        hand.start_over()
+        hand.press(CALL, 1000, slide=slide)
+        assert hand.beats()[CALL] == call, hand.beats()
+
+    hand = Hand(browser, PHONE, f"1000.1160_2000{PLACES}")
+    hand.press(CALL, 1000)
+    hand.press(CALL, 1000)
+    assert hand.beats()[CALL] == [1160], hand.beats()
+
+
 def check_every_slide(browser, window):
     """A press moves just what it took, by as far as it slid. Only a tap on the bare ruler adds."""
     hand = Hand(browser, window, f"_1500.2500{PLACES}")
@@ -136,6 +155,7 @@ def check(browser, _):
         check_every_slide(browser, window)
         check_every_two_presses(browser, window)
     check_the_opening_study(browser)
+    check_two_close_calls(browser)
 
 
 run_in_chromium(check)
