@@ -10,7 +10,7 @@ import time
 
 sys.dont_write_bytecode = True
 from support.chromium import wait_until
-from support.site import open_link, rhythms_on, run_in_chromium
+from support.site import open_link, press, rhythms_on, run_in_chromium
 
 # The phone is pressed with a finger, and the laptop with a mouse.
 PHONE = (390, 844)
@@ -27,6 +27,9 @@ FIND_LANES = """() => {
   document.querySelector(".lanes").scrollIntoView({ block: "center" });
   return [...document.querySelectorAll(".lane")].map(it => it.getBoundingClientRect().toJSON());
 }"""
+
+LIT_PINS = """() => [...document.querySelectorAll(".pin")]
+  .filter(it => getComputedStyle(it).color == "rgb(255, 255, 255)").map(it => Number(it.ariaValueNow))"""
 
 UNDO = """() => document.querySelector("[aria-label=Undo]").click()"""
 
@@ -150,10 +153,37 @@ def check_every_two_presses(browser, window):
         assert [len(beats) for beats in hand.beats()] == expected, (window, first, second, hand.beats())
 
 
+def check_every_spot_among_close_pins(browser, window):
+    """Whatever is done with it, a press takes the nearest pin, and the earlier on a tie."""
+    beats = [1000, 1100, 1200]
+    hand = Hand(browser, window, f"_{'.'.join(map(str, beats))}{PLACES}")
+    for spot in 920, 1000, 1040, 1050, 1060, 1100, 1150, 1160, 1280:
+        nearest = min(beats, key=lambda beat: (abs(beat - spot), beat))
+        others = [beat for beat in beats if beat != nearest]
+
+        for slide in -20, 20:
+            hand.start_over()
+            hand.press(ANSWER, spot, slide=slide)
+            assert [beat for beat in hand.beats()[ANSWER] if beat in beats] == others, (window, spot, slide)
+
+        hand.start_over()
+        hand.press(ANSWER, spot)
+        hand.press(ANSWER, spot)
+        assert hand.beats()[ANSWER] == others, (window, spot, "twice")
+
+        hand.start_over()
+        hand.press(ANSWER, spot)
+        if hand.has_mouse:
+            assert browser.call(LIT_PINS) == [nearest], (window, spot, "lit")
+        press(browser, "Delete")
+        assert hand.beats()[ANSWER] == others, (window, spot, "Delete")
+
+
 def check(browser, _):
     for window in PHONE, LAPTOP:
         check_every_slide(browser, window)
         check_every_two_presses(browser, window)
+        check_every_spot_among_close_pins(browser, window)
     check_the_opening_study(browser)
     check_two_close_calls(browser)
 
