@@ -29,6 +29,18 @@ pub fn Rhythm.from_times(times: [Int]) -> Rhythm? {
 pub fn Rhythm.is_silent(self) -> Bool { @beats.is_empty() }
 pub fn Rhythm.is_full(self) -> Bool { @beats.size == most_beats }
 
+// The index of the beat that's nearest to `time`, and of the earlier on a tie.
+pub fn Rhythm.nearest(self, time: Beat) -> Int? {
+  claim (result is none) == @is_silent()
+  claim if result is some(found) {
+    0 <= found < @beats.size and every other in @beats {
+      ((@beats[found] - time).abs(), @beats[found]) <= ((other - time).abs(), other)
+    }
+  }
+
+  @beats.find(try @beats.min_by(beat => (beat - time).abs()))
+}
+
 // Returns the new beat's index, or none if there's no room for it.
 pub fn Rhythm.add(edit self, beat: Beat) -> Int? {
   spec is_clear = every other in old @beats { (other - beat).abs() >= shortest_rest }

@@ -6,6 +6,8 @@ expect Rhythm.from_times([-1]) is none
 expect Rhythm.from_times([5001]) is none
 expect Rhythm.from_times([0, 100, 200, 300, 400, 500, 600, 700, 800]) is none
 
+expect [0, 1040, 1041, 5000].map(time => rhythm([1000, 1080]).nearest(time)) == [0, 0, 1, 1]
+
 test "a nudged beat goes where it's asked, and stops at its neighbors and the bar's ends" {
   var beats = rhythm([100, 500, 900])
   beats.nudge(1, 610)

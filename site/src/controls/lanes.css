@@ -24,7 +24,7 @@
 }
 
 .pin, .tie { position: absolute; cursor: ew-resize; touch-action: none; outline-offset: -1px }
-.pin:hover, .tie:hover { color: white }
+.lane:has(.pin:hover) .aimed, .tie:hover { color: white }
 
 .pin {
   top: 0;

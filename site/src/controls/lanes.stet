@@ -1,5 +1,6 @@
 // Both rhythms on a ruler, where their beats can be nudged, added and removed.
 import icons { Icon }
+import page
 import vectors { Vec2, vec2 }
 import widgets/toasts
 import ../playback
@@ -41,6 +42,9 @@ view Lane(voice: Voice) {
 
   // The rhythm that a drag has just left.
   var as_dragged: Rhythm? = none
+
+  // The index of the pin that the pointer is on.
+  var aimed_at = 0
   live beats = studio.courtship.rhythm(voice).beats
 
   // If anything but a drag changes the rhythm, what was being held may be another beat, or gone.
@@ -55,6 +59,19 @@ view Lane(voice: Voice) {
     if event.button == 0 {
       @grips[event.id] = Grip { handle, from: vec2(event.client_x, event.client_y), time }
     }
+  }
+
+  // Close pins overlap, and the browser would always choose the later.
+  fn aim(event: PointerEvent) {
+    box = page.rect("#lane-{voice.name}") else return
+    time = (event.client_x - box.x) / box.width * F64(bar_length)
+    beat = Beat(time.round().to_int_clamped(0, bar_length))
+    @aimed_at = studio.courtship.rhythm(voice).nearest(beat) else return
+  }
+
+  fn take_pin(event: PointerEvent) {
+    aim(event)
+    take_hold(:pin(@aimed_at), @beats[@aimed_at], event)
   }
 
   fn follow(event: PointerEvent) {
@@ -86,9 +103,9 @@ view Lane(voice: Voice) {
     studio.revise((edit it) => { _ = it.rhythm(voice).add(beat) })
   }
 
-  fn double_click(index: Int) {
-    tap = Tap { voice, handle: :pin(index) }
-    if @earlier_tap == tap and @latest_tap == tap { remove(voice, index) }
+  fn double_click() {
+    tap = Tap { voice, handle: :pin(@aimed_at) }
+    if @earlier_tap == tap and @latest_tap == tap { remove(voice, @aimed_at) }
   }
 
   <span class="name voice-{voice.name}">{voice.label}</span>
@@ -116,11 +133,14 @@ view Lane(voice: Voice) {
       <Slider
         id="pin-{voice.name}-{index}"
         class="pin"
+        class.aimed={index == @aimed_at}
         aria-label="{voice.label} beat {index + 1}"
         time={beat}
-        on.pointerdown={take_hold(:pin(index), beat, event)}
+        on.pointerdown={take_pin(event)}
+        on.pointermove={if @grips.is_empty() { aim(event) }}
         on.step={move(voice, :pin(index), value)}
-        on.dblclick={double_click(index)}
+        on.click={Window.focus("pin-{voice.name}-{@aimed_at}")}
+        on.dblclick={double_click()}
         on.keydown={if event.key is "Delete" | "Backspace" { remove(voice, index) }}
       />
     }

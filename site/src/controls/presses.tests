@@ -1,5 +1,5 @@
 // What a press on a lane means: which beat it takes, and whether it drags, adds or removes.
-// A page test's fingers never make a double tap, so test/presses_on_beats.py has those.
+// A page test's fingers never make a double tap, so those are in the scripts under test/.
 import test_tabs { BrowserTab, css, open_blank_tab }
 import ../helpers { rhythms_on }
 
