@@ -95,3 +95,28 @@ test "a click on a starting mark keeps two rhythms whose ripples don't meet yet"
   tab.click("Starting place of the call")
   expect rhythms_on(tab) == ["0.00, 0.10 s", "4.90, 5.00 s"]
 }
+
+fn open_laptop(link: Str) -> BrowserTab {
+  tab = open_tab("/#{link}")
+  tab.resize(1440, 900)
+  tab
+}
+
+// Drags from the middle of a handle, even if another lies over it.
+fn drag_by(tab: BrowserTab, handle: Str, right: F64, down: F64) {
+  (box, board) = (tab.bounding_box(css(handle)), tab.bounding_box(css(".board")))
+  x = (box.x + box.width / 2.0 - board.x).round()
+  y = (box.y + box.height / 2.0 - board.y).round()
+  tab.point_at(css(".board"), x, y)
+  tab.pointer_down()
+  tab.point_at(css(".board"), x + right, y + down)
+  tab.pointer_up()
+}
+
+test "a small drag of a strider in mid-dance moves its start just a little" {
+  (right, start) = each((12.0, "translate(-121 -238)"), (-10.0, "translate(-152 -238)"))
+  tab = open_laptop("0.300_1800_-138.-238.138.-238_12.3")
+  if each(true, false) { tab.click("Finish") } else { tab.type("Progress", "333") }
+  drag_by(tab, ".body.voice-call", right, 0.0)
+  expect start_of(tab, "call") == start and start_of(tab, "answer") == "translate(138 -238)"
+}
