@@ -120,3 +120,25 @@ test "a small drag of a strider in mid-dance moves its start just a little" {
   drag_by(tab, ".body.voice-call", right, 0.0)
   expect start_of(tab, "call") == start and start_of(tab, "answer") == "translate(138 -238)"
 }
+
+fn starts_on(tab: BrowserTab) -> List<Text?> { [start_of(tab, "call"), start_of(tab, "answer")] }
+
+test "at any moment, dragging a strider does what dragging its starting mark does" {
+  set_time_limit(120s)
+
+  // From these places, the strider ends up under its partner's mark.
+  (index, voice, places) = each((0, "call", "-300.0.-40.-15"), (1, "answer", "40.15.300.0"))
+  tab = open_laptop("0_900_{places}_5.1")
+  tab.click("Finish")
+  before = starts_on(tab)
+  drag_by(tab, ".start.voice-{voice}", 9.0, 14.0)
+  moved = starts_on(tab)
+  expect moved[index] != before[index] and moved[1 - index] == before[1 - index]
+
+  for progress in 0..=1000 by 125 {
+    tab.click("Undo")
+    tab.type("Progress", "{progress}")
+    drag_by(tab, ".body.voice-{voice}", 9.0, 14.0)
+    expect starts_on(tab) == moved
+  }
+}
