@@ -21,7 +21,7 @@ data Grip {
   voice: Voice,
   from: Vec2<F64>,
   on_screen: Vec2<F64>,
-  feet: Vec2<F64>,
+  start: Vec2<F64>,
   has_moved: Bool = false,
 }
 
@@ -64,17 +64,21 @@ pub view Board() {
   </tabs.Panel>
 }
 
+// Where the middle of a strider's body is, at this moment of the dance.
+fn body_of(voice: Voice) -> Vec2<F64> {
+  pose = playback.instant.pose
+  heading = (studio.courtship.places.heading(voice) + pose.degrees).to_radians()
+  pose.carry(studio.courtship.places.start(voice)) - vec2(heading.cos(), heading.sin()) * to_body
+}
+
 view BodyHandle(voice: Voice) {
-  live pose = playback.instant.pose
-  live feet = @pose.carry(studio.courtship.places.start(voice))
-  live heading = (studio.courtship.places.heading(voice) + @pose.degrees).to_radians()
-  live body = sheet.to_percent(@feet - vec2(@heading.cos(), @heading.sin()) * to_body)
+  live body = sheet.to_percent(body_of(voice))
 
   <div
     class="handle body voice-{voice.name}"
     style.left="{@body.x}%"
     style.top="{@body.y}%"
-    on.pointerdown={take_hold(voice, @feet, event)}
+    on.pointerdown={take_hold(voice, event)}
     on.pointermove={}
   ></div>
 }
@@ -88,7 +92,7 @@ view StartHandle(voice: Voice) {
     data-tip="Drag, or use the arrow keys"
     style.left="{sheet.to_percent(@start).x}%"
     style.top="{sheet.to_percent(@start).y}%"
-    on.pointerdown={take_hold(voice, @start, event)}
+    on.pointerdown={take_hold(voice, event)}
     on.pointermove={}
     on.keydown={step(voice, event)}
   ></button>
@@ -101,11 +105,20 @@ fn pointed_at(event: PointerEvent) -> Vec2<F64>? {
   sheet.from_percent(vec2(across, down) * 100.0)
 }
 
-fn take_hold(voice: Voice, feet: Vec2<F64>, event: PointerEvent) {
+// A strider may pass under its partner's mark, and then a drag takes whichever is nearer.
+fn dragged_by(pressed: Voice, point: Vec2<F64>) -> Voice {
+  to_mark = (studio.courtship.places.start(pressed) - point).length()
+  to_own = min(to_mark, (body_of(pressed) - point).length())
+  if (body_of(pressed.partner()) - point).length() < to_own { pressed.partner() } else { pressed }
+}
+
+fn take_hold(pressed: Voice, event: PointerEvent) {
   if event.button != 0 { return }
   from = pointed_at(event) else return
-  @grips[event.id] = Grip { voice, from, on_screen: vec2(event.client_x, event.client_y), feet }
-  tapping.press_strider(event.id, voice, event.time_stamp)
+  voice = dragged_by(pressed, from)
+  start = studio.courtship.places.start(voice)
+  @grips[event.id] = Grip { voice, from, on_screen: vec2(event.client_x, event.client_y), start }
+  tapping.press_strider(event.id, pressed, event.time_stamp)
 }
 
 fn follow(event: PointerEvent) {
@@ -115,7 +128,7 @@ fn follow(event: PointerEvent) {
   if wandered.length() < slack and not held.has_moved { return }
   @grips[event.id] = Grip { ..held, has_moved: true }
   tapping.withdraw(event.id)
-  studio.drag((edit it) => it.places.move(held.voice, held.feet + moved))
+  studio.drag((edit it) => it.places.move(held.voice, held.start + moved))
 }
 
 fn release(event: PointerEvent) {
