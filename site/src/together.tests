@@ -133,3 +133,52 @@ test "a pair that's kept ends the refusal, even if it leaves the same rhythms" {
   tab.press("b")
   expect tab.texts(role(:status)) == ["Listening until the five seconds are up…"]
 }
+
+const three = "0.00, 0.30, 0.60 s"
+
+fn open_study() -> BrowserTab {
+  tab = open_tab("/")
+  tab.set_frame_rate(4)
+  tab
+}
+
+test "a pair long after an unanswered rhythm is its reply, whichever tap comes first" {
+  set_time_limit(120s)
+  (waiting, lag, is_by_pad) = each(("f", 0ms, false), ("j", 20ms, false), ("f", 20ms, true))
+  tab = open_study()
+  tap_evenly(tab, waiting, 3, 7600ms)
+  for index, (key, pad) in each(
+    [("f", "Call"), ("j", "Answer")],
+    [("j", "Answer"), ("f", "Call")],
+  ) {
+    if index > 0 { wait(lag) }
+    if is_by_pad { tab.click(pad) } else { tab.press(key) }
+  }
+
+  replied: List<Text> = ["0.00, 0.30, 0.60, 1.40 s", "1.40 s"]
+  expect rhythms_on(tab) == if waiting == "f" { replied } else { replied.reversed() }
+  tab.click("Undo")
+  expect rhythms_on(tab) == if waiting == "f" { [three, "silent"] } else { ["silent", three] }
+}
+
+test "a pair long after eight calls is refused, though its call alone would have wiped them out" {
+  tab = open_study()
+  opening = rhythms_on(tab)
+  tap_evenly(tab, "f", 8, 9s)
+  tab.press("f")
+  wait(20ms)
+  tab.press("j")
+  expect rhythms_on(tab) == [eight, "silent"]
+  expect tab.has_text(role(:status), "Neither tap was kept: Call already has 8 beats.")
+  tab.click("Undo")
+  expect rhythms_on(tab) == opening and tab.is_disabled("Undo")
+}
+
+test "a call and an answer 60 ms apart aren't a pair, and begin a new courtship" {
+  tab = open_study()
+  tap_evenly(tab, "f", 3, 7600ms)
+  tab.press("f")
+  wait(60ms)
+  tab.press("j")
+  expect rhythms_on(tab) == ["0.00 s", "0.06 s"]
+}
