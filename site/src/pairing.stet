@@ -93,6 +93,31 @@ fn Scene.would_wipe(self, voice: Voice, time: F64) -> Bool {
   recording.would_wipe(@open, @courtship, voice, time)
 }
 
+// In either order, a call and an answer at one instant give just what Both would at the earlier
+// time: the same beats, the same recording, and the same refusal.
+pub proof fn pair_is_both(start: Scene, first: Tap, second: Tap) {
+  require first.voices.size == 1 and second.voices.size == 1 and are_a_pair(first, second)
+  require start == start and first.time.abs() <= 1e12
+
+  spec both = Tap {
+    voices: [:call, :answer],
+    time: min(first.time, second.time),
+    is_on_strider: first.is_on_strider and second.is_on_strider,
+  }
+
+  spec before = Stage { ear: Ear(), scene: start }
+  claim before.after(first).after(second).scene == before.after(both).scene
+  claim before.after(first).after(second).refusal == before.after(both).refusal
+}
+
+data Stage { ear: Ear, scene: Scene, refusal: Refusal? = none }
+
+fn Stage.after(self, tap: Tap) -> Stage {
+  var next = Stage { ..self, refusal: none }
+  _ = next.ear.hear(edit next.scene, tap) catch refusal { next.refusal = refusal }
+  next
+}
+
 spec fn are_a_pair(first: Tap, second: Tap) -> Bool {
   first.time.is_near(second.time, 35.0)
     and (first.voices.has(:call) or second.voices.has(:call))

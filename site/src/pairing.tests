@@ -168,3 +168,25 @@ test "a second tap joins the first's beat, though rounding has moved that over 3
 
   expect session.scene.courtship == courtship_of([0, 500], [500])
 }
+
+test "a pair does just what Both does, whenever it comes and in either order" (earlier: BusyTaps) {
+  var session = Session {}, now = 1000.0
+  for (voice, rest) in earlier {
+    now += F64(rest)
+    _ = session.tap([voice], now)
+  }
+
+  for delay in 36..9000 by 19 {
+    time = now + F64(delay)
+    var by_both = copy session
+    refusal = by_both.tap([:call, :answer], time)
+    for first in Voice.all {
+      for lag in [0.0, 35.0] {
+        var by_pair = copy session
+        _ = by_pair.tap([first], time)
+        expect by_pair.tap([first.partner()], time + lag) == refusal
+        expect by_pair.scene == by_both.scene
+      }
+    }
+  }
+}

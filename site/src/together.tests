@@ -182,3 +182,29 @@ test "a call and an answer 60 ms apart aren't a pair, and begin a new courtship"
   tab.press("j")
   expect rhythms_on(tab) == ["0.00 s", "0.06 s"]
 }
+
+// The rhythms and the status, and then the rhythms at each stop of Redo and of Undo.
+fn aftermath(link: Str, keys: Str) -> List<List<Text>> {
+  tab = open_tab("/#{link}_-138.-200.138.-200_5.1")
+  tab.set_frame_rate(4)
+  tab.click("Clear")
+  tab.click("Undo")
+  for key in keys.chars { tab.press("{key}") }
+  var seen: List<List<Text>> = [rhythms_on(tab), tab.texts(role(:status))]
+  for button in ["Redo", "Undo"] {
+    while tab.is_enabled(button) {
+      tab.click(button)
+      seen.push([button] + rhythms_on(tab))
+    }
+  }
+
+  tab.close()
+  seen
+}
+
+test "F and J together leave the page, and all that Undo and Redo bring back, as Both does" {
+  set_time_limit(120s)
+  link = each("0_0", "0_900", "0_", "_0.300", "0.300.600.900.1200.1500.1800.2100_")
+  by_both = aftermath(link, "b")
+  expect aftermath(link, "fj") == by_both and aftermath(link, "jf") == by_both
+}
