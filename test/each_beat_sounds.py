@@ -4,6 +4,7 @@
 A browser holds sound back until it has had a gesture, which page tests can't see.
 """
 import sys
+import time
 
 sys.dont_write_bytecode = True
 from support.chromium import wait_until
@@ -49,6 +50,15 @@ def check(browser, _):
     click(browser, "[aria-label=Unmute]")
     press(browser, "j")
     expect_notes(browser, 5)
+
+    # A pair sounds two notes, though its first tap was heard alone and then taken back.
+    for link, keys in ("0.300_", "fj"), ("0_", "fj"), ("0_", "jf"), ("0_900", "fb"):
+        open_link(browser, f"{link}_-138.-238.138.-238_5.1", showing="of 5", pixels_to_a_unit=1)
+        browser.call(COUNT_NOTES)
+        now = time.time()
+        for key in keys:
+            browser.send("Input.dispatchKeyEvent", type="keyDown", key=key, timestamp=now)
+        expect_notes(browser, 2)
 
 
 run_in_chromium(check)

@@ -39,6 +39,9 @@ pub fn hear(
       and (every beat in old courtship.answer.beats { courtship.answer.beats.has(beat) })
   }
 
+  // Real times never make a NaN, which wouldn't equal itself.
+  claim if open == open and time.abs() <= 1e12 { result.0 == result.0 }
+
   if open is some(present) and present.takes(courtship, voice, time) {
     var recording = copy present
     is_kept = recording.tap(edit courtship, voice, time)

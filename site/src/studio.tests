@@ -88,7 +88,12 @@ fn make(tab: BrowserTab, change: Change) {
   match change {
     :tap_once | :tap_and_reply => {
       tab.click("Call")
-      if change == :tap_and_reply { tab.click("Answer") }
+      if change == :tap_and_reply {
+        // Any sooner, the two would be a pair.
+        wait(40ms)
+        tab.click("Answer")
+      }
+
       tab.click("Pause")
     }
     :move => tab.press_in("Starting place of the call", "left")

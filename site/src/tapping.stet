@@ -1,6 +1,6 @@
 // What a tap does to the page.
 import ./courtship { Courtship }
-import ./pairing { Ear, Scene, Tap }
+import ./pairing { Ear, Hearing, Scene, Tap }
 import ./playback
 import ./pond { Voice }
 import ./recording { Refusal }
@@ -47,15 +47,15 @@ pub fn tap(voices: [Voice], time: F64) {
 }
 
 fn record(made: Tap) {
-  before = copy studio.courtship
-  var scene = Scene { open: playback.recording_at(made.time), courtship: before }
-  (outcome, voices) = @ear.hear(edit scene, made) catch why {
+  var scene = Scene { open: playback.recording_at(made.time), courtship: studio.courtship }
+  Hearing { outcome, made_on, voices } = @ear.hear(edit scene, made) catch why {
     refuse(why, scene)
     return
   }
 
   open = scene.open else return
   if outcome != :dropped { @refused = none }
+  if made_on != studio.courtship { studio.retract(made_on) }
   if outcome == :began {
     playback.start_listening(open, made.time)
     studio.step_to(scene.courtship)
@@ -66,7 +66,7 @@ fn record(made: Tap) {
 
   for voice in voices {
     rhythm = scene.courtship.rhythm(voice)
-    if outcome == :began or rhythm != before.rhythm(voice) {
+    if outcome == :began or rhythm != made_on.rhythm(voice) {
       sound.wake()
       sound.play(voice, rhythm.beats.size - 1)
     }

@@ -192,8 +192,8 @@ fn aftermath(link: Str, keys: Str) -> List<List<Text>> {
   for key in keys.chars { tab.press("{key}") }
   var seen: List<List<Text>> = [rhythms_on(tab), tab.texts(role(:status))]
   for button in ["Redo", "Undo"] {
-    while tab.is_enabled(button) {
-      tab.click(button)
+    while tab.is_enabled(role(:button, button)) {
+      tab.click(role(:button, button))
       seen.push([button] + rhythms_on(tab))
     }
   }
