@@ -6,7 +6,6 @@ Page tests can't do this. They can't force colors, or read the screen's pixels.
 import sys
 
 sys.dont_write_bytecode = True
-from support.chromium import wait_until
 from support.site import click, open_link, run_in_chromium
 
 BOXES = "it => [...document.querySelectorAll(it)].map(found => found.getBoundingClientRect().toJSON())"
@@ -25,6 +24,15 @@ CONTRASTS = """async (png, boxes) => {
     }
     return (Math.max(...lights) + 0.05) / (Math.min(...lights) + 0.05);
   });
+}"""
+
+# With no more frames, the playhead stays where it is, between the ruler's first two marks.
+PLAY_A_LITTLE = """async () => {
+  document.querySelector(".transport .play").click();
+  while (!(parseFloat(document.querySelector(".playhead")?.style.left) > 3)) await new Promise(requestAnimationFrame);
+  const last_frame = new Promise(requestAnimationFrame);
+  window.requestAnimationFrame = () => 0;
+  await last_frame;
 }"""
 
 # WCAG asks this much contrast of a graphic.
@@ -57,18 +65,43 @@ def check_the_beats_and_studies(browser, theme):
     marks = [[it["x"] + it["width"] * second / 5 - 2, it["bottom"] - 5, 5, 2] for it in lanes for second in range(6)]
     expect_plain(browser, f"{theme} marks", 12, marks)
 
-    # With no more frames, the playhead stays where it is.
-    click(browser, ".transport .play")
-    wait_until(lambda: browser.call("""() => {
-      const percent = parseFloat(document.querySelector(".playhead")?.style.left);
-      return percent > 5 && percent % 20 > 4 && percent % 20 < 12 && !!(window.requestAnimationFrame = () => 0);
-    }"""))
-    browser.call("() => new Promise(done => setTimeout(done, 500))")
+    browser.call(PLAY_A_LITTLE)
     playheads = browser.call(BOXES, ".playhead")
     expect_plain(browser, f"{theme} playhead", 1, [[it["x"] - 2, it["bottom"] - 5, 6, 2] for it in playheads])
 
 
+def check_all_the_controls(browser, view):
+    """Wherever the ordinary look has something plain to see, both themes have something too."""
+    def show(theme):
+        open_in(browser, theme)
+        click(browser, view)
+        browser.call("() => Promise.allSettled(document.getAnimations().map(it => it.finished)).then(() => {})")
+
+    def survey(margin):
+        return contrasts(browser, [[x - margin, y - margin, 8 + 2 * margin, 8 + 2 * margin] for x, y in corners])
+
+    # A theme dims a disabled button on purpose.
+    show(None)
+    [controls], dimmed = browser.call(BOXES, ".controls"), browser.call(BOXES, "button:disabled")
+    corners = [
+        (x, y)
+        for x in range(round(controls["x"]), round(controls["right"]), 8)
+        for y in range(round(controls["y"]), round(controls["bottom"]) - 8, 8)
+        if not any(it["x"] - 8 < x < it["right"] and it["y"] - 8 < y < it["bottom"] for it in dimmed)
+    ]
+    ordinary = survey(margin=0)
+    assert sum(it >= PLAIN for it in ordinary) > 1000
+
+    # A theme gives some controls a border, which may move what's in them a little.
+    for theme in "light", "dark":
+        show(theme)
+        lost = [corner for corner, was, now in zip(corners, ordinary, survey(margin=4)) if was >= PLAIN > now]
+        assert not lost, (theme, view, len(lost), lost)
+
+
 def check(browser, _):
+    for view in "[role=tab]:first-child", "[role=tab]:last-child":
+        check_all_the_controls(browser, view)
     for theme in "light", "dark":
         check_the_beats_and_studies(browser, theme)
 
