@@ -20,3 +20,9 @@ svg :global(.lace) { stroke-width: 5 }
 @media (max-height: 45rem) {
   svg { width: 2rem; height: 2rem }
 }
+
+/* Forced colors leave a stroke alone, and white lace would be lost on a light theme. */
+@media (forced-colors: active) {
+  svg :global(path) { stroke: currentColor; stroke-opacity: 1 }
+  svg :global(.lace) { stroke-width: 7 }
+}

@@ -53,3 +53,17 @@
   border-left: 1px solid white;
   pointer-events: none;
 }
+
+/* Forced colors would remove the gradients, so the lanes take the theme's colors for themselves. */
+@media (forced-colors: active) {
+  .lane {
+    forced-color-adjust: none;
+    background: linear-gradient(90deg, CanvasText 1px, transparent 0) 0 0 / 20% 100%, Canvas;
+    box-shadow: 0 0 0 1px CanvasText;
+    color: CanvasText;
+  }
+
+  .pin, .tie { opacity: 1; outline-color: Highlight }
+  .lane:has(.pin:hover) .aimed, .tie:hover { color: Highlight }
+  .playhead { margin-left: -1px; border-left: 3px solid Highlight }
+}
