@@ -140,8 +140,8 @@ pub proof fn pair_is_both(start: Scene, first: Tap, second: Tap) {
       })
   }
 
+  // The first tap is still waiting for its partner when the second comes.
   spec middle = fresh.after(first)
-  prove middle.scene == middle.scene
   prove middle.ear.left == middle.scene
   prove middle.ear.recent is [heard]
     and identical(heard.tap, first)
