@@ -1,4 +1,4 @@
-import test_tabs { BrowserTab, css }
+import test_tabs { BrowserTab, css, open_blank_tab }
 import ./courtship { Courtship }
 import ./dance { Dance }
 import ./pond { Place, Places }
@@ -17,8 +17,39 @@ pub fn courtship_of(call: [Int], answer: [Int]) -> Courtship {
   }
 }
 
+// Only the phone has a touch screen. At full size, the sheet is drawn at one pixel to a unit.
+pub table Screen | width: Int | height: Int {
+  phone          | 390        | 844
+  laptop         | 1440       | 900
+  full_size      | 1800       | 1232
+}
+
+// It's `open_tab` for a test that needs the tab set up first, and `then_click` names a button. A
+// still pond moves only while it's recording, which makes a test quicker, as a low frame rate does.
+pub fn open_page(
+  address: Str,
+  screen: Screen? = none,
+  is_still: Bool = false,
+  frame_rate: Int? = none,
+  then_click: Str? = none,
+) -> BrowserTab {
+  tab = open_blank_tab()
+  if screen == :phone { tab.add_touch_screen() }
+  if screen is some(chosen) { tab.resize(chosen.width, chosen.height) }
+  if is_still { tab.set_reduced_motion(true) }
+  tab.visit(address)
+  if frame_rate is some(rate) { tab.set_frame_rate(rate) }
+  if then_click is some(button) { tab.click(button) }
+  tab
+}
+
 // The call and the answer, as the title block gives them.
 pub fn rhythms_on(tab: BrowserTab) -> List<Text> { tab.texts(css("#title-block .times")) }
+
+// Where the caller's starting mark is drawn, and the answerer's.
+pub fn starts_on(tab: BrowserTab) -> List<Text?> {
+  ["call", "answer"].map(voice => tab.attribute(css("#start-{voice}"), "transform"))
+}
 
 // The starting distance, the title and both rhythms.
 pub fn work_on(tab: BrowserTab) -> List<Text> { tab.texts(css("#dimension, #title, .times")) }

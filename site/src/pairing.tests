@@ -12,17 +12,23 @@ fn Session.tap(edit self, voices: [Voice], time: F64) -> Refusal? {
   none
 }
 
+// Makes each tap after its rest, and returns the time of the last too.
+fn session_after(taps: [(Voice, Rest)]) -> (Session, F64) {
+  var session = Session {}, now = 1000.0
+  for (voice, rest) in taps {
+    now += F64(rest)
+    _ = session.tap([voice], now)
+  }
+
+  (session, now)
+}
+
 // A strider remembers eight beats, so these leave room for one more.
 type Rest = Int where 0 <= it <= 7000
 type EarlierTaps = List<(Voice, Rest)> where it.size <= 7
 
 test "two taps at one instant draw a straight line, whenever they come" (earlier: EarlierTaps) {
-  var session = Session {}, now = 1000.0
-  for (voice, rest) in earlier {
-    now += F64(rest)
-    _ = session.tap([voice], now)
-  }
-
+  (session, now) = session_after(earlier)
   for delay in 0..7000 by 10 {
     for first in Voice.all {
       for lag in [0.0, 30.0] { expect_together(session, first, now + F64(delay), lag) }
@@ -64,12 +70,7 @@ type BusyTaps = List<(Voice, ShortRest)> where it.size <= 18
 test "two taps at one instant share a beat or change nothing, whenever they come" (
   earlier: BusyTaps,
 ) {
-  var session = Session {}, now = 1000.0
-  for (voice, rest) in earlier {
-    now += F64(rest)
-    _ = session.tap([voice], now)
-  }
-
+  (session, now) = session_after(earlier.map(((voice, rest)) => (voice, Rest(rest))))
   for delay in 36..7000 by 9 {
     for first in Voice.all {
       for lag in [0.0, 35.0] {
@@ -170,12 +171,7 @@ test "a second tap joins the first's beat, though rounding has moved that over 3
 }
 
 test "a pair does just what Both does, whenever it comes and in either order" (earlier: BusyTaps) {
-  var session = Session {}, now = 1000.0
-  for (voice, rest) in earlier {
-    now += F64(rest)
-    _ = session.tap([voice], now)
-  }
-
+  (session, now) = session_after(earlier.map(((voice, rest)) => (voice, Rest(rest))))
   for delay in 36..9000 by 19 {
     time = now + F64(delay)
     var by_both = copy session

@@ -1,17 +1,11 @@
 // Two taps at one instant are both kept, or neither is.
 import test_tabs { BrowserTab, css, open_tab, role, wait }
-import ./helpers { rhythms_on }
+import ./helpers { open_page, rhythms_on }
 
 with test_tabs
 
+const one_beat_each = "/#0_900_-138.-200.138.-200_5.1"
 const eight = "0.00, 0.30, 0.60, 0.90, 1.20, 1.50, 1.80, 2.10 s"
-
-fn open_cleared() -> BrowserTab {
-  tab = open_tab("/#0_900_-138.-200.138.-200_5.1")
-  tab.set_frame_rate(4)
-  tab.click("Clear")
-  tab
-}
 
 // Presses a key at 0, at 0.3 s and so on, and then waits until `until` after the first.
 fn tap_evenly(tab: BrowserTab, key: Str, count: Int, until: Duration) {
@@ -27,7 +21,7 @@ fn says_neither(tab: BrowserTab) -> Bool { tab.has_text(role(:status), "Neither 
 
 test "Both is refused if one strider is full, and the recording goes on" {
   (full, other, label) = each(("f", "j", "Call"), ("j", "f", "Answer"))
-  tab = open_cleared()
+  tab = open_page(one_beat_each, frame_rate: 4, then_click: "Clear")
   tap_evenly(tab, full, 8, 2500ms)
   tab.press("b")
   expect rhythms_on(tab) == if full == "f" { [eight, "silent"] } else { ["silent", eight] }
@@ -42,7 +36,7 @@ test "Both is refused if one strider is full, and the recording goes on" {
 
 test "F and J together are refused in either order, and one Undo takes back the recording" {
   (first, second) = each(("j", "f"), ("f", "j"))
-  tab = open_cleared()
+  tab = open_page(one_beat_each, frame_rate: 4, then_click: "Clear")
   tap_evenly(tab, "f", 8, 2500ms)
   tab.press(first)
   wait(20ms)
@@ -53,7 +47,7 @@ test "F and J together are refused in either order, and one Undo takes back the 
 }
 
 test "a tap that's 100 ms after a full strider's is kept" {
-  tab = open_cleared()
+  tab = open_page(one_beat_each, frame_rate: 4, then_click: "Clear")
   tap_evenly(tab, "f", 8, 2500ms)
   tab.press("f")
   wait(100ms)
@@ -62,7 +56,7 @@ test "a tap that's 100 ms after a full strider's is kept" {
 }
 
 test "Both can be a strider's eighth beat" {
-  tab = open_cleared()
+  tab = open_page(one_beat_each, frame_rate: 4, then_click: "Clear")
   tap_evenly(tab, "f", 7, 2100ms)
   tab.press("b")
   expect rhythms_on(tab) == [eight, "2.10 s"] and not says_neither(tab)
@@ -74,7 +68,7 @@ test "Both just after a call joins it, is refused, or is a beat of its own" {
     (60ms, "0.00, 1.00 s", "0.50 s"),
     (80ms, "0.00, 1.00, 1.08 s", "0.50, 1.08 s"),
   )
-  tab = open_cleared()
+  tab = open_page(one_beat_each, frame_rate: 4, then_click: "Clear")
   for key in ["f", "j"] {
     tab.press(key)
     wait(500ms)
@@ -105,7 +99,7 @@ test "a late reply that's refused leaves no trace, and the page says so for five
 }
 
 test "a pair after the five seconds is refused, and the page says to wait" {
-  tab = open_cleared()
+  tab = open_page(one_beat_each, frame_rate: 4, then_click: "Clear")
   tap_evenly(tab, "b", 1, 5600ms)
   tab.press("b")
   expect rhythms_on(tab) == ["0.00 s", "0.00 s"]
@@ -114,7 +108,7 @@ test "a pair after the five seconds is refused, and the page says to wait" {
 }
 
 test "a pair on a full strider is taken back whole, though a finger stays down" {
-  tab = open_cleared()
+  tab = open_page(one_beat_each, frame_rate: 4, then_click: "Clear")
   tap_evenly(tab, "f", 8, 2500ms)
   tab.press("j")
   wait(20ms)
@@ -125,7 +119,7 @@ test "a pair on a full strider is taken back whole, though a finger stays down" 
 }
 
 test "a pair that's kept ends the refusal, even if it leaves the same rhythms" {
-  tab = open_cleared()
+  tab = open_page(one_beat_each, frame_rate: 4, then_click: "Clear")
   tap_evenly(tab, "b", 1, 5600ms)
   tab.press("b")
   wait(2s)
@@ -136,16 +130,10 @@ test "a pair that's kept ends the refusal, even if it leaves the same rhythms" {
 
 const three = "0.00, 0.30, 0.60 s"
 
-fn open_study() -> BrowserTab {
-  tab = open_tab("/")
-  tab.set_frame_rate(4)
-  tab
-}
-
 test "a pair long after an unanswered rhythm is its reply, whichever tap comes first" {
   set_time_limit(120s)
   (waiting, lag, is_by_pad) = each(("f", 0ms, false), ("j", 20ms, false), ("f", 20ms, true))
-  tab = open_study()
+  tab = open_page("/", frame_rate: 4)
   tap_evenly(tab, waiting, 3, 7600ms)
   for index, (key, pad) in each(
     [("f", "Call"), ("j", "Answer")],
@@ -162,7 +150,7 @@ test "a pair long after an unanswered rhythm is its reply, whichever tap comes f
 }
 
 test "a pair long after eight calls is refused, though its call alone would have wiped them out" {
-  tab = open_study()
+  tab = open_page("/", frame_rate: 4)
   opening = rhythms_on(tab)
   tap_evenly(tab, "f", 8, 9s)
   tab.press("f")
@@ -175,7 +163,7 @@ test "a pair long after eight calls is refused, though its call alone would have
 }
 
 test "a call and an answer 60 ms apart aren't a pair, and begin a new courtship" {
-  tab = open_study()
+  tab = open_page("/", frame_rate: 4)
   tap_evenly(tab, "f", 3, 7600ms)
   tab.press("f")
   wait(60ms)

@@ -1,22 +1,10 @@
 import test_tabs { BrowserTab, css, open_tab, wait }
-import ../helpers { rhythms_on }
+import ../helpers { open_page, rhythms_on, starts_on }
 
 with test_tabs
 
-fn start_of(tab: BrowserTab, voice: Str) -> Text? {
-  tab.attribute(css("#start-{voice}"), "transform")
-}
-
-// In this window the sheet is drawn at one pixel to a unit.
-fn open_full_size() -> BrowserTab {
-  tab = open_tab("/")
-  tab.resize(1800, 1232)
-  tab.click("Finish")
-  tab
-}
-
 test "dragging a starting mark redraws the lace, and the whole drag is one step" {
-  tab = open_full_size()
+  tab = open_page("/", screen: :full_size, then_click: "Finish")
   lace = tab.attribute(css("#sheet .petal-0 .lace"), "d")
   tab.hover("Starting place of the call")
   tab.pointer_down()
@@ -24,19 +12,19 @@ test "dragging a starting mark redraws the lace, and the whole drag is one step"
   tab.point_at(css("#sheet"), -102.0, 82.0)
   tab.pointer_up()
   tab.point_at(css("#sheet"), 300.0, 300.0)
-  expect start_of(tab, "call") == "translate(-102 82)" and tab.is_visible("80 mm")
+  expect starts_on(tab)[0] == "translate(-102 82)" and tab.is_visible("80 mm")
   expect tab.attribute(css("#sheet .petal-0 .lace"), "d") != lace
   tab.click("Undo")
   expect tab.attribute(css("#sheet .petal-0 .lace"), "d") == lace and tab.is_disabled("Undo")
 }
 
 test "a finger's drag stops at the bank, and ends if it's interrupted" {
-  tab = open_full_size()
+  tab = open_page("/", screen: :full_size, then_click: "Finish")
   tab.finger_down("Starting place of the answer", 19.2, 19.2)
   tab.finger_move(css("#sheet"), 500.0, 0.0)
   tab.cancel_touch()
   tab.point_at(css("#sheet"), 0.0, 300.0)
-  expect start_of(tab, "answer") == "translate(349 0)"
+  expect starts_on(tab)[1] == "translate(349 0)"
   wait(2s)
   expect tab.is_visible("0 of 36")
 }
@@ -45,11 +33,11 @@ test "the arrow keys move a starting place" {
   tab = open_tab("/")
   tab.press_in("Starting place of the answer", "down")
   tab.press_in("Starting place of the answer", "shift+left")
-  expect start_of(tab, "answer") == "translate(113 -233)"
+  expect starts_on(tab)[1] == "translate(113 -233)"
 }
 
 test "a strider can be tapped on a clear pond, but a click on one never wipes out lace" {
-  tab = open_full_size()
+  tab = open_page("/", screen: :full_size, then_click: "Finish")
   tab.click(css(".body.voice-call"))
   expect tab.is_disabled("Undo")
   tab.click("Clear")
@@ -60,7 +48,7 @@ test "a strider can be tapped on a clear pond, but a click on one never wipes ou
 }
 
 test "two fingers on the two striders tap together" {
-  tab = open_full_size()
+  tab = open_page("/", screen: :full_size, then_click: "Finish")
   tab.click("Clear")
   tab.finger_down(css(".body.voice-call"), 57.0, 57.0)
   tab.finger_down(css(".body.voice-answer"), 57.0, 57.0, finger: 2)
@@ -70,7 +58,7 @@ test "two fingers on the two striders tap together" {
 }
 
 test "a strider's beat falls when it's pressed, and not when it's let go" {
-  tab = open_full_size()
+  tab = open_page("/", screen: :full_size, then_click: "Finish")
   tab.click("Clear")
   tab.hover(css(".body.voice-call"))
   tab.pointer_down()
@@ -96,12 +84,6 @@ test "a click on a starting mark keeps two rhythms whose ripples don't meet yet"
   expect rhythms_on(tab) == ["0.00, 0.10 s", "4.90, 5.00 s"]
 }
 
-fn open_laptop(link: Str) -> BrowserTab {
-  tab = open_tab("/#{link}")
-  tab.resize(1440, 900)
-  tab
-}
-
 // Drags from the middle of a handle, even if another lies over it.
 fn drag_by(tab: BrowserTab, handle: Str, right: F64, down: F64) {
   (box, board) = (tab.bounding_box(css(handle)), tab.bounding_box(css(".board")))
@@ -115,21 +97,18 @@ fn drag_by(tab: BrowserTab, handle: Str, right: F64, down: F64) {
 
 test "a small drag of a strider in mid-dance moves its start just a little" {
   (right, start) = each((12.0, "translate(-121 -238)"), (-10.0, "translate(-152 -238)"))
-  tab = open_laptop("0.300_1800_-138.-238.138.-238_12.3")
+  tab = open_page("/#0.300_1800_-138.-238.138.-238_12.3", screen: :laptop)
   if each(true, false) { tab.click("Finish") } else { tab.type("Progress", "333") }
   drag_by(tab, ".body.voice-call", right, 0.0)
-  expect start_of(tab, "call") == start and start_of(tab, "answer") == "translate(138 -238)"
+  expect starts_on(tab) == [start, "translate(138 -238)"]
 }
-
-fn starts_on(tab: BrowserTab) -> List<Text?> { [start_of(tab, "call"), start_of(tab, "answer")] }
 
 test "at any moment, dragging a strider does what dragging its starting mark does" {
   set_time_limit(120s)
 
   // From these places, the strider ends up under its partner's mark.
   (index, voice, places) = each((0, "call", "-300.0.-40.-15"), (1, "answer", "40.15.300.0"))
-  tab = open_laptop("0_900_{places}_5.1")
-  tab.click("Finish")
+  tab = open_page("/#0_900_{places}_5.1", screen: :laptop, then_click: "Finish")
   before = starts_on(tab)
   drag_by(tab, ".start.voice-{voice}", 9.0, 14.0)
   moved = starts_on(tab)

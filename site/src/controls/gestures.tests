@@ -1,18 +1,13 @@
 // The rules that hold for every control that's dragged or tapped.
-import test_tabs { BrowserTab, css, open_tab, role, wait }
-import ../helpers { rhythms_on }
+import test_tabs { BrowserTab, css, role, wait }
+import ../helpers { open_page, rhythms_on, starts_on }
 
 with test_tabs
 
 type Point = (F64, F64)
 
-// The pond keeps still unless it's recording, which makes these tests quicker.
-fn open_still(rhythms: Str) -> BrowserTab {
-  tab = open_tab("/#{rhythms}_-138.-200.138.-200_5.1")
-  tab.set_reduced_motion(true)
-  tab.reload()
-  tab
-}
+// The end of a link, with the starting places and a short dance.
+const short_dance = "-138.-200.138.-200_5.1"
 
 // The middle of the target, from the page's corner.
 fn middle_of(tab: BrowserTab, target: Str) -> Point {
@@ -20,17 +15,13 @@ fn middle_of(tab: BrowserTab, target: Str) -> Point {
   ((box.x + box.width / 2.0 - whole.x).round(), (box.y + box.height / 2.0 - whole.y).round())
 }
 
-fn touch(tab: BrowserTab, at: Point, finger: Int) {
+fn put_finger(tab: BrowserTab, at: Point, finger: Int) {
   tab.finger_down(css("main"), at.0, at.1, finger: finger)
 }
 
 fn slide_and_lift(tab: BrowserTab, from: Point, pixels: F64, finger: Int) {
   tab.finger_move(css("main"), from.0 + pixels, from.1, finger: finger)
   tab.finger_up(finger: finger)
-}
-
-fn starts_on(tab: BrowserTab) -> List<Text?> {
-  ["call", "answer"].map(voice => tab.attribute(css("#start-{voice}"), "transform"))
 }
 
 const handles = [
@@ -45,17 +36,17 @@ test "two fingers on any two handles drag them just as they would in turn" {
   set_time_limit(120s)
   first = each(0..handles.size - 1)
   second = each(first + 1..handles.size)
-  in_turn = open_still("1000.3000_500.2000")
+  in_turn = open_page("/#1000.3000_500.2000_{short_dance}", is_still: true)
   points = [first, second].map(index => middle_of(in_turn, handles[index]))
   for point in points {
     before = (rhythms_on(in_turn), starts_on(in_turn))
-    touch(in_turn, point, 1)
+    put_finger(in_turn, point, 1)
     slide_and_lift(in_turn, point, 40.0, 1)
     expect (rhythms_on(in_turn), starts_on(in_turn)) != before
   }
 
-  at_once = open_still("1000.3000_500.2000")
-  for index, point in points { touch(at_once, point, index + 1) }
+  at_once = open_page("/#1000.3000_500.2000_{short_dance}", is_still: true)
+  for index, point in points { put_finger(at_once, point, index + 1) }
   for index, point in points { slide_and_lift(at_once, point, 40.0, index + 1) }
   expect (rhythms_on(at_once), starts_on(at_once)) == (rhythms_on(in_turn), starts_on(in_turn))
 }
@@ -64,7 +55,7 @@ type Way = finger(on: Text) | key(Text)
 
 fn press(tab: BrowserTab, way: Way, finger: Int, pause: Duration = 200ms) {
   match way {
-    :finger(on) => touch(tab, middle_of(tab, css(on)), finger)
+    :finger(on) => put_finger(tab, middle_of(tab, css(on)), finger)
     :key(name) => tab.key_down(name)
   }
 
@@ -90,8 +81,7 @@ test "however two taps are made and held, each beat falls at its press" {
     :key("enter"),
     :key("space"),
   )
-  tab = open_still("0_0")
-  tab.set_frame_rate(4)
+  tab = open_page("/#0_0_{short_dance}", is_still: true, frame_rate: 4)
   for answer in [Way.finger(".body.voice-answer"), :key("j")] {
     taps = [(call, 1), (answer, 2)]
     for lifts in [taps, [taps[1], taps[0]]] {
@@ -107,7 +97,7 @@ test "however two taps are made and held, each beat falls at its press" {
 test "on any screen, a slight roll on a strider is a tap, and a real move is a drag" {
   set_time_limit(120s)
   (width, height) = each((320, 640), (740, 360), (1280, 800), (3200, 2000))
-  tab = open_still("0_0")
+  tab = open_page("/#0_0_{short_dance}", is_still: true)
   tab.resize(width, height)
   for (pixels, call) in [(6.0, "0.00 s"), (-6.0, "0.00 s"), (12.0, "silent"), (-12.0, "silent")] {
     tab.press("b")
@@ -115,7 +105,7 @@ test "on any screen, a slight roll on a strider is a tap, and a real move is a d
     tab.focus("Starting place of the call")
     distance = tab.texts(css("#dimension"))
     point = middle_of(tab, "Starting place of the call")
-    touch(tab, point, 1)
+    put_finger(tab, point, 1)
     slide_and_lift(tab, point, pixels, 1)
     expect rhythms_on(tab) == [call, "silent"]
     expect (tab.texts(css("#dimension")) != distance) == (call == "silent")
@@ -124,7 +114,8 @@ test "on any screen, a slight roll on a strider is a tap, and a real move is a d
 
 test "a click on a strider or its mark taps for a silent one, and never loses a beat" {
   set_time_limit(120s)
-  tab = open_still(each("_", "0.300_", "_0.300", "0.300_900", "0.100_4900.5000"))
+  rhythms = each("_", "0.300_", "_0.300", "0.300_900", "0.100_4900.5000")
+  tab = open_page("/#{rhythms}_{short_dance}", is_still: true)
   before = rhythms_on(tab)
   for index, voice in ["call", "answer"] {
     for handle in ["body", "start"] {
@@ -144,11 +135,10 @@ test "a click on a strider or its mark taps for a silent one, and never loses a 
 
 test "a strider's beat falls at its press, even if it's held until the recording has closed" {
   (earlier, answer) = each(("f", "2.00 s"), ("b", "0.00, 2.00 s"))
-  tab = open_still("_")
-  tab.set_frame_rate(4)
+  tab = open_page("/#__{short_dance}", is_still: true, frame_rate: 4)
   tab.press(earlier)
   wait(2s)
-  touch(tab, middle_of(tab, css(".start.voice-answer")), 1)
+  put_finger(tab, middle_of(tab, css(".start.voice-answer")), 1)
   wait(6s)
   tab.finger_up()
   expect rhythms_on(tab) == ["0.00 s", answer]
@@ -169,8 +159,8 @@ fn has_shared_beat(rhythms: [Text]) -> Bool {
 
 test "however two taps are made together, they share a beat, or the page says neither was kept" {
   set_time_limit(120s)
-  tab = open_still(each("0_900", "0.300_", "_0.300.600.900.1200.1500.1800.2100"))
-  tab.set_frame_rate(4)
+  rhythms = each("0_900", "0.300_", "_0.300.600.900.1200.1500.1800.2100")
+  tab = open_page("/#{rhythms}_{short_dance}", is_still: true, frame_rate: 4)
   before = rhythms_on(tab)
   kinds = each(["key", "pad"], ["strider", "key"], ["pad", "strider"], ["strider", "strider"])
   for voices in [["call", "answer"], ["answer", "call"]] {

@@ -1,7 +1,7 @@
 // What a press on a lane means: which beat it takes, and whether it drags, adds or removes.
 // A page test's fingers never make a double tap, so those are in the scripts under test/.
-import test_tabs { BrowserTab, css, open_blank_tab }
-import ../helpers { rhythms_on }
+import test_tabs { BrowserTab, css }
+import ../helpers { open_page, rhythms_on }
 
 with test_tabs
 
@@ -12,21 +12,12 @@ const opening_answer = "1.80, 2.10, 2.40, 2.70, 3.00 s"
 const on_pins = 15.0
 const on_tie = 35.0
 
-fn open_phone(address: Str) -> BrowserTab {
-  tab = open_blank_tab()
-  tab.add_touch_screen()
-  tab.set_reduced_motion(true)
-  tab.resize(390, 844)
-  tab.visit(address)
-  tab
-}
-
 fn answer_on(tab: BrowserTab) -> Text { rhythms_on(tab)[1] }
 
 // How many pixels along a lane this time is.
 fn along(tab: BrowserTab, time: Int) -> F64 { tab.bounding_box(lane).width * F64(time) / 5000.0 }
 
-fn touch(tab: BrowserTab, x: F64, y: F64, slide: F64 = 0.0) {
+fn press_answer_lane(tab: BrowserTab, x: F64, y: F64, slide: F64 = 0.0) {
   tab.finger_down(lane, x, y)
   if slide != 0.0 { tab.finger_move(lane, x + slide, y) }
   tab.finger_up()
@@ -34,29 +25,30 @@ fn touch(tab: BrowserTab, x: F64, y: F64, slide: F64 = 0.0) {
 
 test "a finger's short nudge moves the beat and adds none, in either view" {
   set_time_limit(120s)
-  tab = open_phone("/")
+  tab = open_page("/", screen: :phone, is_still: true)
   tab.click(each("Blueprint", "Print"))
   for (slide, last) in [(10.0, "3.20"), (9.0, "3.18"), (12.0, "3.24"), (-10.0, "2.80")] {
-    touch(tab, along(tab, 3000), on_pins, slide: slide)
+    press_answer_lane(tab, along(tab, 3000), on_pins, slide: slide)
     expect answer_on(tab) == "1.80, 2.10, 2.40, 2.70, {last} s"
     tab.click("Undo")
     expect answer_on(tab) == opening_answer and tab.is_disabled("Undo")
   }
 
-  touch(tab, along(tab, 1800) + 3.0, on_tie, slide: 10.0)
+  press_answer_lane(tab, along(tab, 1800) + 3.0, on_tie, slide: 10.0)
   expect answer_on(tab) == "2.00, 2.30, 2.60, 2.90, 3.20 s"
 }
 
 test "a finger's tap on the bare ruler adds a beat" {
-  tab = open_phone("/")
-  touch(tab, along(tab, 4000), on_pins)
+  tab = open_page("/", screen: :phone, is_still: true)
+  press_answer_lane(tab, along(tab, 4000), on_pins)
   expect answer_on(tab) == "1.80, 2.10, 2.40, 2.70, 3.00, 4.00 s"
 }
 
 test "a held beat is let go when anything else changes its rhythm" {
   set_time_limit(120s)
   key = each("f", "b", "ctrl+z")
-  tab = open_phone("/#{each("2500", "2500.3000.3500.4000.4500")}_0_-138.-238.138.-238_5.1")
+  calls = each("2500", "2500.3000.3500.4000.4500")
+  tab = open_page("/#{calls}_0_-138.-238.138.-238_5.1", screen: :phone, is_still: true)
   (call, x) = (css("#lane-call"), along(tab, 2500))
   tab.finger_down(call, x, on_pins)
   tab.press(key)
@@ -68,7 +60,7 @@ test "a held beat is let go when anything else changes its rhythm" {
 }
 
 test "a finger that rests on a beat doesn't move it, while another drags" {
-  tab = open_phone("/#1000_3000_-138.-238.138.-238_5.1")
+  tab = open_page("/#1000_3000_-138.-238.138.-238_5.1", screen: :phone, is_still: true)
   (call, resting) = (css("#lane-call"), along(tab, 1000))
   tab.finger_down(call, resting, on_pins)
   tab.finger_down(lane, along(tab, 3000), on_pins, finger: 2)

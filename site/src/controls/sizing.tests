@@ -3,10 +3,10 @@ import ../helpers { framing_on, rhythms_on }
 
 with test_tabs
 
-const small_print = "/#0_900_-138.-238.138.-238_5.1.print.a4.160"
+const a4_print = "/#0_900_-138.-238.138.-238_5.1.print.a4.160"
 
 test "Card lowers the width to 107, and Letter leaves it there but allows 40 to 195" {
-  tab = open_tab(small_print)
+  tab = open_tab(a4_print)
   tab.click("Card")
   expect framing_on(tab) == ["Card", "107 mm across"]
   expect tab.attribute(css("#sheet"), "viewBox") == "0 0 127 177.8"
@@ -51,7 +51,7 @@ test "on any screen the controls fit, and a tap from among them moves no pad" {
   // A touch screen has larger buttons.
   if each(false, true) { tab.add_touch_screen() }
   tab.resize(width, height)
-  tab.visit(small_print)
+  tab.visit(a4_print)
   tab.focus("Width")
   (room, pads) = (tab.bounding_box(css(".sizing")), tab.bounding_box(css(".pads")))
   controls = tab.bounding_boxes(css(".sizing > *"))
@@ -111,7 +111,7 @@ test "an older link opens in millimeters, and a look at its inches doesn't chang
 test "in inches the slider and its buttons go by tenths, as far as the paper allows" {
   (paper, most, next, widest) =
     each(("A4", "7.5", "7.4", 190), ("Letter", "7.7", "7.6", 195), ("Card", "4.2", "4.1", 107))
-  tab = open_tab("{small_print}.inches")
+  tab = open_tab("{a4_print}.inches")
   tab.click(paper)
   tab.press_in("Width", "home")
   for (button, inches) in [("Narrower", "1.6"), ("Wider", "1.7"), ("Wider", "1.8")] {

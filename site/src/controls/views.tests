@@ -4,7 +4,7 @@ import ../helpers { rhythms_on, work_on }
 
 with test_tabs
 
-const small_print = "/#0_900_-138.-238.138.-238_5.1.print.card.90"
+const card_print = "/#0_900_-138.-238.138.-238_5.1.print.card.90"
 
 fn is_print(tab: BrowserTab) -> Bool {
   is_drawn = tab.count(css("#sheet.print")) == 1
@@ -78,7 +78,7 @@ test "a change redraws the print at once, and nothing replays" {
 }
 
 test "a pad or its key brings back the blueprint, and that tap counts" {
-  tab = open_tab(small_print)
+  tab = open_tab(card_print)
   if each(true, false) { tab.press("f") } else { tab.click("Call") }
   expect not is_print(tab) and tab.is_visible("Pause")
   wait(500ms)
@@ -89,7 +89,7 @@ test "a pad or its key brings back the blueprint, and that tap counts" {
 }
 
 test "Play and Progress bring back the blueprint, and Finish doesn't" {
-  tab = open_tab(small_print)
+  tab = open_tab(card_print)
   tab.click("Finish")
   expect is_print(tab)
   tab.click("Replay")
@@ -137,7 +137,7 @@ test "the hint under the beats says where the starting marks are" {
 // If the page grew shorter while it was scrolled to its end, the pads would slide down the screen.
 test "switching views or units moves no pad, and leaves the page as long as it was" {
   set_time_limit(120s)
-  tab = open_tab(small_print)
+  tab = open_tab(card_print)
   for (width, height) in [
     (320, 740), (340, 740), (390, 800), (460, 800), (1024, 700), (1440, 900),
   ] {

@@ -12,6 +12,16 @@ pub data Model {
   layers: Int,
 }
 
+// It has 64 lines in each of its 72 petals.
+pub const largest = Model {
+  calls: [0, 80, 160, 240, 320, 400, 480, 560],
+  answers: [0, 700, 1400, 2100, 2800, 3500, 4200, 5000],
+  caller: (350, 0),
+  answerer: (-350, 0),
+  petals: 18,
+  layers: 4,
+}
+
 pub data Feet { call: Vec2<F64>, answer: Vec2<F64> }
 
 // Two ripples that have met, by how old each was when they last crossed.

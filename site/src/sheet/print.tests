@@ -4,7 +4,7 @@ import test_tabs { BrowserTab, css, open_tab }
 import vectors { Vec2, vec2 }
 import ../helpers { rhythms_on }
 import ./drawn { dots_in, lines_of, number, placed, read }
-import ./model { Model, any_model }
+import ./model { Model, any_model, largest }
 
 with test_tabs
 
@@ -82,15 +82,6 @@ test "if no ripples meet, there's only a title block with no width, and the page
   tab.click("Print")
   expect tab.count(css(".print")) == 1 and tab.count(css("#sheet .lace, #width")) == 0
   expect rhythms_on(tab).join(" | ") == rhythms and tab.has_text(css("p[role=status]"), why)
-}
-
-const largest = Model {
-  calls: [0, 80, 160, 240, 320, 400, 480, 560],
-  answers: [0, 700, 1400, 2100, 2800, 3500, 4200, 5000],
-  caller: (350, 0),
-  answerer: (-350, 0),
-  petals: 18,
-  layers: 4,
 }
 
 test "the largest ornament is whole at 40 mm, with no line under 0.1 mm" {

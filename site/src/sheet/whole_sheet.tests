@@ -3,7 +3,7 @@ import random
 import test_tabs { BrowserTab, css, open_tab }
 import vectors { Vec2, vec2 }
 import ./drawn { dots_in, feet_of, lines_of, number, placed, radii_of, read }
-import ./model { Feet, Meeting, Model, Rings, any_model }
+import ./model { Feet, Meeting, Model, Rings, any_model, largest }
 
 with test_tabs
 
@@ -27,15 +27,6 @@ test "the opening study ends with all three layers in their places" {
 
 test "the largest ornament has all 64 lines in each of its 72 petals" {
   set_time_limit(120s)
-  largest = Model {
-    calls: [0, 80, 160, 240, 320, 400, 480, 560],
-    answers: [0, 700, 1400, 2100, 2800, 3500, 4200, 5000],
-    caller: (350, 0),
-    answerer: (-350, 0),
-    petals: 18,
-    layers: 4,
-  }
-
   tab = open_tab(largest.address())
   tab.click("Finish")
   expect lines_of(tab, "#sheet .petal-71").size == 64
