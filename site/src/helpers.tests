@@ -17,6 +17,9 @@ pub fn courtship_of(call: [Int], answer: [Int]) -> Courtship {
   }
 }
 
+// The end of a link, with the starting places and a short dance.
+pub const short_dance = "-138.-200.138.-200_5.1"
+
 // Only the phone has a touch screen. At full size, the sheet is drawn at one pixel to a unit.
 pub table Screen | width: Int | height: Int {
   phone          | 390        | 844
@@ -57,4 +60,21 @@ pub fn work_on(tab: BrowserTab) -> List<Text> { tab.texts(css("#dimension, #titl
 // The paper that's chosen, and the width that the print states.
 pub fn framing_on(tab: BrowserTab) -> List<Text> {
   tab.texts(css("[aria-label=Paper] [aria-pressed=true]")) + tab.texts(css("#width"))
+}
+
+pub type Point = (F64, F64)
+
+// The middle of the target, from the page's corner.
+pub fn middle_of(tab: BrowserTab, target: Str) -> Point {
+  (box, whole) = (tab.bounding_box(target), tab.bounding_box(css("main")))
+  ((box.x + box.width / 2.0 - whole.x).round(), (box.y + box.height / 2.0 - whole.y).round())
+}
+
+pub fn put_finger(tab: BrowserTab, at: Point, finger: Int) {
+  tab.finger_down(css("main"), at.0, at.1, finger: finger)
+}
+
+pub fn slide_and_lift(tab: BrowserTab, from: Point, pixels: F64, finger: Int) {
+  tab.finger_move(css("main"), from.0 + pixels, from.1, finger: finger)
+  tab.finger_up(finger: finger)
 }

@@ -1,5 +1,8 @@
+// Dragging and tapping a strider or its starting mark.
 import test_tabs { BrowserTab, css, open_tab, wait }
-import ../helpers { open_page, rhythms_on, starts_on }
+import ../helpers {
+  middle_of, open_page, put_finger, rhythms_on, short_dance, slide_and_lift, starts_on,
+}
 
 with test_tabs
 
@@ -120,4 +123,54 @@ test "at any moment, dragging a strider does what dragging its starting mark doe
     drag_by(tab, ".body.voice-{voice}", 9.0, 14.0)
     expect starts_on(tab) == moved
   }
+}
+
+test "on any screen, a slight roll on a strider is a tap, and a real move is a drag" {
+  set_time_limit(120s)
+  (width, height) = each((320, 640), (740, 360), (1280, 800), (3200, 2000))
+  tab = open_page("/#0_0_{short_dance}", is_still: true)
+  tab.resize(width, height)
+  for (pixels, call) in [(6.0, "0.00 s"), (-6.0, "0.00 s"), (12.0, "silent"), (-12.0, "silent")] {
+    tab.press("b")
+    tab.click("Clear")
+    tab.focus("Starting place of the call")
+    distance = tab.texts(css("#dimension"))
+    point = middle_of(tab, "Starting place of the call")
+    put_finger(tab, point, 1)
+    slide_and_lift(tab, point, pixels, 1)
+    expect rhythms_on(tab) == [call, "silent"]
+    expect (tab.texts(css("#dimension")) != distance) == (call == "silent")
+  }
+}
+
+test "a click on a strider or its mark taps for a silent one, and never loses a beat" {
+  set_time_limit(120s)
+  rhythms = each("_", "0.300_", "_0.300", "0.300_900", "0.100_4900.5000")
+  tab = open_page("/#{rhythms}_{short_dance}", is_still: true)
+  before = rhythms_on(tab)
+  for index, voice in ["call", "answer"] {
+    for handle in ["body", "start"] {
+      // Any sooner, this click and the last would be a pair.
+      wait(40ms)
+      tab.click(css(".{handle}.voice-{voice}"))
+      if before[index] == "silent" {
+        after = rhythms_on(tab)
+        expect after[index] != "silent" and after[1 - index] == before[1 - index]
+        tab.click("Undo")
+      }
+
+      expect rhythms_on(tab) == before
+    }
+  }
+}
+
+test "a strider's beat falls at its press, even if it's held until the recording has closed" {
+  (earlier, answer) = each(("f", "2.00 s"), ("b", "0.00, 2.00 s"))
+  tab = open_page("/#__{short_dance}", is_still: true, frame_rate: 4)
+  tab.press(earlier)
+  wait(2s)
+  put_finger(tab, middle_of(tab, css(".start.voice-answer")), 1)
+  wait(6s)
+  tab.finger_up()
+  expect rhythms_on(tab) == ["0.00 s", answer]
 }

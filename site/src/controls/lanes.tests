@@ -1,15 +1,18 @@
+// Dragging, adding and removing beats, by mouse, finger and key. A page test's fingers never make a
+// double tap, so those are in the scripts under test/.
 import test_tabs { BrowserTab, css, open_tab, wait }
-import ../helpers { rhythms_on }
+import ../helpers { open_page, rhythms_on }
 import ../pond { Voice }
 
 with test_tabs
 
 const call = "0.00, 0.30, 0.60, 0.90, 1.20 s"
 const answer = "1.80, 2.10, 2.40, 2.70, 3.00 s"
+const call_lane = css("#lane-call")
+const answer_lane = css("#lane-answer")
 
 fn point_at_answer(tab: BrowserTab, at_seconds: F64, y: F64 = 10.0) {
-  lane = css("#lane-answer")
-  tab.point_at(lane, tab.bounding_box(lane).width * at_seconds / 5.0, y)
+  tab.point_at(answer_lane, tab.bounding_box(answer_lane).width * at_seconds / 5.0, y)
 }
 
 test "a dragged beat stops at its neighbor, and the whole drag is one step" {
@@ -48,7 +51,7 @@ test "keys nudge and remove a beat" {
 test "a double click adds a beat to the bare ruler, and removes one that's there" {
   tab = open_tab("/")
   point_at_answer(tab, 0.61)
-  tab.double_click(css("#lane-answer"))
+  tab.double_click(answer_lane)
   expect rhythms_on(tab) == [call, "0.60, {answer}"]
   wait(1s)
   tab.double_click("Answer beat 1")
@@ -72,11 +75,10 @@ test "a tap in the middle of a drag takes the dragged beat away, and nothing bre
 
 test "a finger that rests on one beat doesn't hand it to the finger that drags another" {
   tab = open_tab("/#0_1000.4000_-138.-238.138.-238_5.1")
-  lane = css("#lane-answer")
-  second = tab.bounding_box(lane).width / 5.0
-  tab.finger_down(lane, second, 10.0)
-  tab.finger_down(lane, 4.0 * second, 10.0, finger: 2)
-  tab.finger_move(lane, 2.0 * second, 10.0)
+  second = tab.bounding_box(answer_lane).width / 5.0
+  tab.finger_down(answer_lane, second, 10.0)
+  tab.finger_down(answer_lane, 4.0 * second, 10.0, finger: 2)
+  tab.finger_move(answer_lane, 2.0 * second, 10.0)
   expect rhythms_on(tab) == ["0.00 s", "2.00, 4.00 s"]
 }
 
@@ -123,4 +125,67 @@ test "keys alone turn any rhythm into any other" (voice: Voice, from: Tenths, to
     for _ in time_of(tab, pin)..beat by 100 { tab.press_in(pin, "shift+right") }
     expect time_of(tab, pin) == beat
   }
+}
+
+// How far down a lane the pins' heads are, and the tie under them.
+const on_pins = 15.0
+const on_tie = 35.0
+
+fn answer_on(tab: BrowserTab) -> Text { rhythms_on(tab)[1] }
+
+// How many pixels along a lane this time is.
+fn along(tab: BrowserTab, time: Int) -> F64 {
+  tab.bounding_box(answer_lane).width * F64(time) / 5000.0
+}
+
+fn press_answer_lane(tab: BrowserTab, x: F64, y: F64, slide: F64 = 0.0) {
+  tab.finger_down(answer_lane, x, y)
+  if slide != 0.0 { tab.finger_move(answer_lane, x + slide, y) }
+  tab.finger_up()
+}
+
+test "a finger's short nudge moves the beat and adds none, in either view" {
+  set_time_limit(120s)
+  tab = open_page("/", screen: :phone, is_still: true)
+  tab.click(each("Blueprint", "Print"))
+  for (slide, last) in [(10.0, "3.20"), (9.0, "3.18"), (12.0, "3.24"), (-10.0, "2.80")] {
+    press_answer_lane(tab, along(tab, 3000), on_pins, slide: slide)
+    expect answer_on(tab) == "1.80, 2.10, 2.40, 2.70, {last} s"
+    tab.click("Undo")
+    expect answer_on(tab) == answer and tab.is_disabled("Undo")
+  }
+
+  press_answer_lane(tab, along(tab, 1800) + 3.0, on_tie, slide: 10.0)
+  expect answer_on(tab) == "2.00, 2.30, 2.60, 2.90, 3.20 s"
+}
+
+test "a finger's tap on the bare ruler adds a beat" {
+  tab = open_page("/", screen: :phone, is_still: true)
+  press_answer_lane(tab, along(tab, 4000), on_pins)
+  expect answer_on(tab) == "1.80, 2.10, 2.40, 2.70, 3.00, 4.00 s"
+}
+
+test "a held beat is let go when anything else changes its rhythm" {
+  set_time_limit(120s)
+  key = each("f", "b", "ctrl+z")
+  calls = each("2500", "2500.3000.3500.4000.4500")
+  tab = open_page("/#{calls}_0_-138.-238.138.-238_5.1", screen: :phone, is_still: true)
+  x = along(tab, 2500)
+  tab.finger_down(call_lane, x, on_pins)
+  tab.press(key)
+  replaced = rhythms_on(tab)
+  expect not replaced[0].contains("2.50")
+  tab.finger_move(call_lane, x + 10.0, on_pins)
+  tab.finger_up()
+  expect rhythms_on(tab) == replaced
+}
+
+test "a finger that rests on a beat doesn't move it, while another drags" {
+  tab = open_page("/#1000_3000_-138.-238.138.-238_5.1", screen: :phone, is_still: true)
+  resting = along(tab, 1000)
+  tab.finger_down(call_lane, resting, on_pins)
+  tab.finger_down(answer_lane, along(tab, 3000), on_pins, finger: 2)
+  tab.finger_move(answer_lane, along(tab, 4000), on_pins, finger: 2)
+  tab.finger_move(call_lane, resting + 1.0, on_pins)
+  expect rhythms_on(tab) == ["1.00 s", "4.00 s"]
 }
