@@ -7,13 +7,15 @@ import sys
 import time
 
 sys.dont_write_bytecode = True
-from support.site import click, middle_of, open_link, rhythms_on, run_in_chromium
+from support.site import (
+    click, click_button, open_blank_pond, open_link, press, rhythms_on, run_in_chromium, sleep_until, touch,
+)
 
 
 def open_finished_rosette(browser):
     browser.send("Emulation.setCPUThrottlingRate", rate=1)
     open_link(browser, "", showing="of 36", pixels_to_a_unit=1)
-    click(browser, ".transport .ghost")
+    click_button(browser, "Finish")
     browser.call("() => document.activeElement.blur()")
     browser.send("Emulation.setCPUThrottlingRate", rate=4)
 
@@ -22,16 +24,11 @@ def strike(browser, way, at):
     """Presses a key, or else clicks or touches what a selector names."""
     match way.split(" on "):
         case ["mouse", selector]:
-            mouse = {"button": "left", "clickCount": 1, **middle_of(browser, selector)}
-            for kind in "mousePressed", "mouseReleased":
-                browser.send("Input.dispatchMouseEvent", type=kind, timestamp=at, **mouse)
+            click(browser, selector, at)
         case ["finger", selector]:
-            for kind, points in ("touchStart", [middle_of(browser, selector)]), ("touchEnd", []):
-                browser.send("Input.dispatchTouchEvent", type=kind, timestamp=at, touchPoints=points)
+            touch(browser, selector, at)
         case [key]:
-            text = "\r" if key == "Enter" else key
-            browser.send("Input.dispatchKeyEvent", type="keyDown", key=key, text=text, timestamp=at)
-            browser.send("Input.dispatchKeyEvent", type="keyUp", key=key, timestamp=at)
+            press(browser, key, at)
 
 
 def expect_rhythms(browser, taps, rhythms, delays=None):
@@ -39,13 +36,13 @@ def expect_rhythms(browser, taps, rhythms, delays=None):
     start = time.time()
     for index, (way, seconds) in enumerate(taps):
         delay = delays[index] if delays else 0
-        time.sleep(max(0, start + seconds + delay - time.time()))
+        sleep_until(start + seconds + delay)
         strike(browser, way, start + seconds)
     assert rhythms_on(browser) == rhythms, (taps, delays, rhythms_on(browser))
 
 
 def expect_straight_line_midway(browser):
-    click(browser, ".transport .ghost")
+    click_button(browser, "Finish")
 
     # A petal's first axis runs between the striders, from the point midway.
     path = browser.call("() => document.querySelector('#sheet .petal-0 .lace').getAttribute('d')")
@@ -64,8 +61,8 @@ def check_the_opening_page(browser):
     expect_rhythms(browser, even, ["0.00, 0.30, 0.60 s", "0.90, 1.20 s"])
 
 
-def open_blank_pond(browser, focus):
-    open_link(browser, "__-138.-238.138.-238_5.1", showing="of 5", pixels_to_a_unit=1)
+def open_with_focus(browser, focus):
+    open_blank_pond(browser)
     if focus:
         browser.call("it => document.querySelector(it).focus()", focus)
 
@@ -79,12 +76,12 @@ def check_every_way_and_delay(browser):
         for target in (".pad-call", ".body.voice-call", ".start.voice-call")
     ]
     for way, focus in keys + pad_keys + pointers:
-        open_blank_pond(browser, focus)
+        open_with_focus(browser, focus)
         taps = [(way, 0), ("j", 0.02), (way, 0.2), ("j", 0.3)]
         expect_rhythms(browser, taps, ["0.00, 0.20 s", "0.00, 0.30 s"], delays=[0.2, 0.5, 0.4, 0.3])
 
     # These were made inside the bar, and reach the page after it has stopped listening.
-    open_blank_pond(browser, ".pad-answer")
+    open_with_focus(browser, ".pad-answer")
     taps = [("f", 0), ("j", 0.5), ("f", 1), ("j", 1.2)]
     expect_rhythms(browser, taps, ["0.00, 1.00 s", "0.50, 1.20 s"], delays=[0, 0, 7, 7])
 
@@ -93,7 +90,7 @@ def check_the_print(browser):
     """The first tap has the whole blueprint to draw, so the second has to wait."""
     for way in "f", "finger on .pad-call":
         open_finished_rosette(browser)
-        click(browser, "[role=tab]:last-child")
+        click_button(browser, "Print")
         assert browser.call("() => document.querySelector('#sheet').classList.contains('print')")
         expect_rhythms(browser, [(way, 0), ("j", 0.1)], ["0.00 s", "0.10 s"])
 

@@ -8,7 +8,7 @@ import time
 
 sys.dont_write_bytecode = True
 from support.chromium import wait_until
-from support.site import click, middle_of, open_link, press, run_in_chromium
+from support.site import click_button, open_blank_pond, open_link, press, run_in_chromium, touch
 
 COUNT_NOTES = """() => {
   window.notes = { begun: 0, played: 0 };
@@ -21,33 +21,28 @@ COUNT_NOTES = """() => {
 }"""
 
 
-def touch(browser, selector):
-    browser.send("Input.dispatchTouchEvent", type="touchStart", touchPoints=[middle_of(browser, selector)])
-    browser.send("Input.dispatchTouchEvent", type="touchEnd", touchPoints=[])
-
-
 def expect_notes(browser, count):
     wait_until(lambda: browser.call("() => notes") == {"begun": count, "played": count}, seconds=20)
 
 
 def check(browser, _):
-    open_link(browser, "__-138.-238.138.-238_5.1", showing="of 5", pixels_to_a_unit=1)
+    open_blank_pond(browser)
     browser.call(COUNT_NOTES)
 
     # The finger goes first, since it doesn't count as a gesture until it's lifted.
     touch(browser, ".pad-both")
     expect_notes(browser, 2)
 
-    click(browser, ".transport .ghost")
-    click(browser, ".transport .play")
+    click_button(browser, "Finish")
+    click_button(browser, "Replay")
     expect_notes(browser, 4)
 
-    click(browser, "[aria-label=Mute]")
+    click_button(browser, "Mute")
     press(browser, "f")
     wait_until(lambda: browser.call("() => location.hash.startsWith('#0__')"))
     expect_notes(browser, 4)
 
-    click(browser, "[aria-label=Unmute]")
+    click_button(browser, "Unmute")
     press(browser, "j")
     expect_notes(browser, 5)
 
@@ -57,7 +52,7 @@ def check(browser, _):
         browser.call(COUNT_NOTES)
         now = time.time()
         for key in keys:
-            browser.send("Input.dispatchKeyEvent", type="keyDown", key=key, timestamp=now)
+            press(browser, key, at=now, is_held=True)
         expect_notes(browser, 2)
 
 

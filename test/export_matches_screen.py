@@ -6,10 +6,7 @@ Page tests can't do this. They don't read the screen's pixels, or apply the site
 import sys
 
 sys.dont_write_bytecode = True
-from support.site import SCRUB, open_link, photograph_sheet, run_in_chromium, save
-
-# This is the largest ornament that the page can draw: 64 lines in each of 72 petals.
-LARGEST = "0.110.350.720.1230.1800.2510.3300_400.930.1540.2110.2870.3420.4090.4500_-138.-238.138.-238_18.4_For%20Zo%C3%AB"
+from support.site import LARGEST, SCRUB, open_link, photograph_sheet, run_in_chromium, save
 
 # Counts the pixels where two pictures of the sheet plainly differ, at the PNG's size.
 COUNT_DIFFERENCES = """async (...sources) => {
@@ -32,12 +29,12 @@ MOST_DIFFERENCES = 100
 
 def compare(browser, folder):
     browser.send("Browser.setDownloadBehavior", behavior="allow", downloadPath=str(folder))
-    open_link(browser, LARGEST, showing="of 72")
+    open_link(browser, f"{LARGEST}_For%20Zo%C3%AB", showing="of 72")
     browser.call(SCRUB, 963)
 
     files = {
         "PNG": save(browser, "Save PNG", folder / "for-zoë.png", "image/png"),
-        "SVG": save(browser, "SVG", folder / "for-zoë.svg", "image/svg+xml"),
+        "SVG": save(browser, "Save SVG", folder / "for-zoë.svg", "image/svg+xml"),
     }
     screen = photograph_sheet(browser)
     browser.call(SCRUB, 964)

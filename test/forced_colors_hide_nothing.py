@@ -6,7 +6,7 @@ Page tests can't do this. They can't force colors, or read the screen's pixels.
 import sys
 
 sys.dont_write_bytecode = True
-from support.site import click, open_link, run_in_chromium
+from support.site import FIND_BUTTON, click_button, open_link, run_in_chromium
 
 BOXES = "it => [...document.querySelectorAll(it)].map(found => found.getBoundingClientRect().toJSON())"
 
@@ -28,12 +28,12 @@ CONTRASTS = """async (png, boxes) => {
 
 # With no more frames, the playhead stays where it is, between the ruler's first two marks.
 PLAY_A_LITTLE = """async () => {
-  document.querySelector(".transport .play").click();
+  (%s)("Replay").click();
   while (!(parseFloat(document.querySelector(".playhead")?.style.left) > 3)) await new Promise(requestAnimationFrame);
   const last_frame = new Promise(requestAnimationFrame);
   window.requestAnimationFrame = () => 0;
   await last_frame;
-}"""
+}""" % FIND_BUTTON
 
 # WCAG asks this much contrast of a graphic.
 PLAIN = 3
@@ -43,7 +43,7 @@ def open_in(browser, theme):
     features = [{"name": "forced-colors", "value": "active"}, {"name": "prefers-color-scheme", "value": theme}]
     browser.send("Emulation.setEmulatedMedia", features=features if theme else [])
     open_link(browser, "", showing="of 36", pixels_to_a_unit=1, window=(1440, 900))
-    click(browser, ".transport .ghost")
+    click_button(browser, "Finish")
 
 
 def contrasts(browser, boxes):
@@ -74,7 +74,7 @@ def check_all_the_controls(browser, view):
     """Wherever the ordinary look has something plain to see, both themes have something too."""
     def show(theme):
         open_in(browser, theme)
-        click(browser, view)
+        click_button(browser, view)
         browser.call("() => Promise.allSettled(document.getAnimations().map(it => it.finished)).then(() => {})")
 
     def survey(margin):
@@ -100,7 +100,7 @@ def check_all_the_controls(browser, view):
 
 
 def check(browser, _):
-    for view in "[role=tab]:first-child", "[role=tab]:last-child":
+    for view in "Blueprint", "Print":
         check_all_the_controls(browser, view)
     for theme in "light", "dark":
         check_the_beats_and_studies(browser, theme)

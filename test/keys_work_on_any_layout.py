@@ -7,7 +7,7 @@ import sys
 import time
 
 sys.dont_write_bytecode = True
-from support.site import click, open_link, rhythms_on, run_in_chromium
+from support.site import click, click_button, open_blank_pond, press, rhythms_on, run_in_chromium, sleep_until
 
 PLACES = "KeyF", "KeyJ", "KeyB"
 
@@ -28,18 +28,12 @@ OTHER_SCRIPTS = {
 NO_TAPS = {"Dvorak": "uhx", "Turkish F": "akç", "rarer Latin letters": "ßøỹ", "signs": ",7€"}
 
 
-def open_blank_pond(browser):
-    open_link(browser, "__-138.-238.138.-238_5.1", showing="of 5", pixels_to_a_unit=1)
-
-
 def play(browser, presses):
     """Each press has what its key types, the key's place, and its time in seconds."""
     start = time.time()
     for typed, place, seconds in presses:
-        time.sleep(max(0, start + seconds - time.time()))
-        key = {"key": typed, "code": place, "timestamp": start + seconds}
-        browser.send("Input.dispatchKeyEvent", type="keyDown", text=typed, **key)
-        browser.send("Input.dispatchKeyEvent", type="keyUp", **key)
+        sleep_until(start + seconds)
+        press(browser, typed, at=start + seconds, place=place)
 
 
 def expect_rhythms(browser, presses, rhythms):
@@ -52,7 +46,7 @@ def check_by_place(browser, letters):
     open_blank_pond(browser)
     expect_rhythms(browser, presses, ["0.00, 1.00 s", "0.50, 1.00 s"])
 
-    click(browser, ".heading .ghost:not(.icon)")
+    click_button(browser, "Clear")
     click(browser, "[aria-label=Title]")
     expect_rhythms(browser, presses, ["silent", "silent"])
     assert browser.call("() => document.activeElement.value") == "".join(letters)

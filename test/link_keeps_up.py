@@ -7,7 +7,7 @@ import sys
 
 sys.dont_write_bytecode = True
 from support.chromium import wait_until
-from support.site import click, open_link, press, run_in_chromium
+from support.site import click, click_button, open_link, press, run_in_chromium
 
 
 def check(browser, _):
@@ -17,7 +17,7 @@ def check(browser, _):
     for _ in range(300):
         press(browser, "ArrowRight")
 
-    click(browser, ".keepsake button:last-child")
+    click_button(browser, "Copy link")
     wait_until(lambda: browser.call("() => window.copied"))
     copied = browser.call("() => window.copied")
     assert copied.endswith("/#0_3900_-138.-238.138.-238_5.1"), copied

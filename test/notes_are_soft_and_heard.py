@@ -7,7 +7,7 @@ import sys
 import time
 
 sys.dont_write_bytecode = True
-from support.site import click, open_link, run_in_chromium
+from support.site import click_button, open_blank_pond, press, run_in_chromium, sleep_until
 
 RATE = 16000
 SLOT_SECONDS = 2
@@ -26,9 +26,8 @@ def tap_into_slots(browser, keys, first_slot):
     for index, key in enumerate(keys):
         browser.call("seconds => { tape.currentTime = seconds }", (first_slot + index) * SLOT_SECONDS)
         at = start + index * 0.1
-        time.sleep(max(0, at - time.time()))
-        for kind in "keyDown", "keyUp":
-            browser.send("Input.dispatchKeyEvent", type=kind, key=key, timestamp=at)
+        sleep_until(at)
+        press(browser, key, at)
 
 
 def between(sound, start, end):
@@ -58,10 +57,10 @@ def expect_soft_note(name, note):
 
 
 def check(browser, _):
-    open_link(browser, "__-138.-238.138.-238_5.1", showing="of 5", pixels_to_a_unit=1)
+    open_blank_pond(browser)
     browser.call(RECORD, RATE, SLOTS * SLOT_SECONDS)
     tap_into_slots(browser, "j" * 8 + "b" + "f" * 8, first_slot=0)
-    click(browser, ".heading .ghost:not(.icon)")
+    click_button(browser, "Clear")
     tap_into_slots(browser, "b", first_slot=17)
 
     tape = browser.call("async () => Array.from((await tape.startRendering()).getChannelData(0))")

@@ -10,7 +10,7 @@ import sys
 import zlib
 
 sys.dont_write_bytecode = True
-from support.site import click, open_link, run_in_chromium
+from support.site import click_button, open_link, run_in_chromium
 
 # Each has the end of a link, the paper's size, and the width in words and in millimeters.
 PAPERS = [
@@ -67,7 +67,7 @@ def check_paper(browser, paper, across, down, stated, width):
     open_link(browser, f"{FIVE_LINES}.print.{paper}", showing=f"{stated} across", pixels_to_a_unit=1)
 
     # This leaves a toast showing, which mustn't be printed.
-    click(browser, ".keepsake button:last-child")
+    click_button(browser, "Copy link")
     reply = browser.send("Page.printToPDF", preferCSSPageSize=True, printBackground=True)
     pdf = base64.b64decode(reply["data"])
     [page] = re.findall(rb"/MediaBox \[0 0 (\S+) (\S+)\]", pdf)
@@ -90,7 +90,7 @@ def check_paper(browser, paper, across, down, stated, width):
 
 def check_button(browser):
     browser.call("() => { window.print = () => { window.was_printed = true } }")
-    click(browser, ".sizing > button")
+    click_button(browser, "Print on paper")
     assert browser.call("() => window.was_printed")
 
 

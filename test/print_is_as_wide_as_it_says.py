@@ -6,10 +6,9 @@ Page tests read the drawing's numbers. They can't see what's clipped, or how far
 import sys
 
 sys.dont_write_bytecode = True
-from support.site import open_link, photograph_sheet, run_in_chromium, save
+from support.site import LARGEST, open_link, photograph_sheet, run_in_chromium, save
 
 PIXELS_TO_A_MILLIMETER = 300 / 25.4
-LARGEST = "0.110.350.720.1230.1800.2510.3300_400.930.1540.2110.2870.3420.4090.4500_-138.-238.138.-238_18.4"
 
 # Each has a link, the width in it and in the title block, the paper's pixels, and how far the ink
 # may get past the circle of the stated width.
@@ -60,7 +59,7 @@ def check_print(browser, folder, title, link, chosen, stated, pixels, overshoot)
     width = float(figure) * {"mm": 1, "in": 25.4}[units]
     center = [length * PIXELS_TO_A_MILLIMETER for length in browser.call(FIND_CENTER)]
     png = save(browser, "Save PNG", folder / f"{title}-print.png", "image/png")
-    svg = save(browser, "SVG", folder / f"{title}-print.svg", "image/svg+xml")
+    svg = save(browser, "Save SVG", folder / f"{title}-print.svg", "image/svg+xml")
     screen = photograph_sheet(browser)
     open_link(browser, f"{link}.{round(width) - 1}_{title}", "mm across", pixels[1] / 1200)
     narrower = photograph_sheet(browser)

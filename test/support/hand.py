@@ -3,7 +3,7 @@ import re
 import time
 
 from .chromium import wait_until
-from .site import open_link, rhythms_on
+from .site import open_link, rhythms_on, trigger_button
 
 # The phone is pressed with a finger, and the laptop with a mouse.
 PHONE = (390, 844)
@@ -20,8 +20,6 @@ FIND_LANES = """() => {
   document.querySelector(".lanes").scrollIntoView({ block: "center" });
   return [...document.querySelectorAll(".lane")].map(it => it.getBoundingClientRect().toJSON());
 }"""
-
-UNDO = """() => document.querySelector("[aria-label=Undo]").click()"""
 
 
 class Hand:
@@ -70,6 +68,6 @@ class Hand:
         # For half a second of real time, Stet drops a tap on a control that has just replaced another.
         if sum(map(len, self.beats())) != sum(map(len, self.opened)):
             time.sleep(0.6)
-        wait_until(lambda: self.beats() == self.opened or self.browser.call(UNDO))
+        wait_until(lambda: self.beats() == self.opened or trigger_button(self.browser, "Undo"))
         self.clock += 1
         self.clicks = 0
