@@ -17,6 +17,8 @@ pub fn courtship_of(call: [Int], answer: [Int]) -> Courtship {
   }
 }
 
+pub const small_sheet = "/#0.300_1800_-138.-238.138.-238_12.3"
+
 // The end of a link, with the starting places and a short dance.
 pub const short_dance = "-138.-200.138.-200_5.1"
 

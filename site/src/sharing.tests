@@ -1,5 +1,5 @@
 import test_tabs { css, open_tab, wait }
-import ./helpers { framing_on, rhythms_on, work_on }
+import ./helpers { framing_on, rhythms_on, small_sheet, work_on }
 
 with test_tabs
 
@@ -20,6 +20,24 @@ test "the opening study's link can be copied from a bare address" {
   (page, fragment) = (tab.copied() else "").cut('#')
   expect page.starts_with("http") and page.ends_with("/")
   expect fragment == "0.300.600.900.1200_1800.2100.2400.2700.3000_-138.-238.138.-238_12.3"
+}
+
+test "Copy link says what the link will do" {
+  (view, purpose) = each(("Blueprint", "plays this courtship"), ("Print", "shows this print"))
+  tab = open_tab(small_sheet)
+  tab.click(view)
+  tab.click("Copy link")
+  expect tab.is_visible("Copied a link that {purpose}.")
+}
+
+test "a study has a link of its own" {
+  tab = open_tab("/")
+  tab.click("Cutting in")
+  tab.click("Finish")
+  wait(400ms)
+  expect tab.address()
+    == "/#0.200.400.600.3000.3200.3400.3600_1500.1700.1900.2100_-130.-230.130.-230_8.3"
+  expect tab.texts(css(".figure")) == ["24 of 24", "768"]
 }
 
 test "a title outlasts a reload, whatever an address would make of its characters" {

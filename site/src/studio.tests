@@ -80,7 +80,7 @@ test "Undo takes back each kind of change in turn, and Redo makes it again" {
   }
 }
 
-const small_sheet = "/#0_0_-138.-238.138.-238_5.1"
+const shared_beat = "/#0_0_-138.-238.138.-238_5.1"
 
 type Change = tap_once | tap_and_reply | move | clear | study | other_link | retitled_link
 
@@ -100,7 +100,7 @@ fn make(tab: BrowserTab, change: Change) {
     :clear => if tab.is_enabled("Clear") { tab.click("Clear") }
     :study => tab.click("Circling")
     :other_link => follow(tab, "/#0_900_-100.-238.100.-238_5.1")
-    :retitled_link => follow(tab, "{small_sheet}_Theirs")
+    :retitled_link => follow(tab, "{shared_beat}_Theirs")
   }
 }
 
@@ -113,7 +113,7 @@ fn follow(tab: BrowserTab, address: Str) {
 test "after any two changes, Undo and Redo stop at just the sheets that were seen" {
   set_time_limit(120s)
   first = each(Change.all)
-  tab = open_tab(small_sheet)
+  tab = open_tab(shared_beat)
   tab.set_frame_rate(4)
   tab.type("Title", "Mine")
   for second in Change.all {
@@ -141,7 +141,7 @@ fn expect_stops(tab: BrowserTab, button: Str, sheets: [List<Text>]) {
 
 test "Undo leaves a typed title alone, unless it leaves that title's link, and Redo brings it back" {
   change = each(Change.all)
-  tab = open_tab("{small_sheet}_First")
+  tab = open_tab("{shared_beat}_First")
   make(tab, change)
   tab.type("Title", "Second")
   tab.click("Undo")

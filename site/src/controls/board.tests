@@ -1,7 +1,7 @@
 // Dragging and tapping a strider or its starting mark.
 import test_tabs { BrowserTab, css, open_tab, wait }
 import ../helpers {
-  middle_of, open_page, put_finger, rhythms_on, short_dance, slide_and_lift, starts_on,
+  middle_of, open_page, put_finger, rhythms_on, short_dance, slide_and_lift, small_sheet, starts_on,
 }
 
 with test_tabs
@@ -100,7 +100,7 @@ fn drag_by(tab: BrowserTab, handle: Str, right: F64, down: F64) {
 
 test "a small drag of a strider in mid-dance moves its start just a little" {
   (right, start) = each((12.0, "translate(-121 -238)"), (-10.0, "translate(-152 -238)"))
-  tab = open_page("/#0.300_1800_-138.-238.138.-238_12.3", screen: :laptop)
+  tab = open_page(small_sheet, screen: :laptop)
   if each(true, false) { tab.click("Finish") } else { tab.type("Progress", "333") }
   drag_by(tab, ".body.voice-call", right, 0.0)
   expect starts_on(tab) == [start, "translate(138 -238)"]
@@ -173,4 +173,20 @@ test "a strider's beat falls at its press, even if it's held until the recording
   wait(6s)
   tab.finger_up()
   expect rhythms_on(tab) == ["0.00 s", answer]
+}
+
+test "a press that a later tap has made a tap stays one, and its drag is a step of its own" {
+  tab = open_page("/#__-138.-238.138.-238_12.3", screen: :laptop)
+  (x, y) = middle_of(tab, "Starting place of the call")
+  tab.point_at(css("main"), x, y)
+  tab.pointer_down()
+  wait(500ms)
+  tab.press("j")
+  tab.point_at(css("main"), x + 12.0, y)
+  tab.pointer_up()
+  expect rhythms_on(tab) == ["0.00 s", "0.50 s"] and starts_on(tab)[0] == "translate(-121 -238)"
+  tab.click("Undo")
+  expect rhythms_on(tab) == ["0.00 s", "0.50 s"] and starts_on(tab)[0] == "translate(-138 -238)"
+  tab.click("Undo")
+  expect rhythms_on(tab) == ["silent", "silent"]
 }

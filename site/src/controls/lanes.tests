@@ -1,7 +1,7 @@
 // Dragging, adding and removing beats, by mouse, finger and key. A page test's fingers never make a
 // double tap, so those are in the scripts under test/.
 import test_tabs { BrowserTab, css, open_tab, wait }
-import ../helpers { open_page, rhythms_on }
+import ../helpers { open_page, rhythms_on, small_sheet }
 import ../pond { Voice }
 
 with test_tabs
@@ -46,6 +46,36 @@ test "keys nudge and remove a beat" {
   tab.click("Undo")
   tab.click("Undo")
   expect rhythms_on(tab) == ["0.00, 0.31, 0.60, 0.90, 1.20 s", answer]
+}
+
+test "Up, Down and Backspace work on a beat too, and the keys for Undo and Redo follow them" {
+  tab = open_page(small_sheet, screen: :laptop, then_click: "Finish")
+  tab.focus("Call beat 2")
+  for (key, calls) in [
+    ("up", "0.00, 0.31 s"),
+    ("shift+down", "0.00, 0.21 s"),
+    ("backspace", "0.00 s"),
+    ("ctrl+z", "0.00, 0.21 s"),
+    ("ctrl+shift+z", "0.00 s"),
+  ] {
+    tab.press(key)
+    expect rhythms_on(tab) == [calls, "1.80 s"]
+  }
+}
+
+test "a click on a full strider's ruler says why it adds nothing, and isn't a step" {
+  tab = open_page(
+    "/#0.300.600.900.1200.1500.1800.2100_900_-138.-238.138.-238_12.3",
+    screen: :laptop,
+  )
+  tab.point_at(call_lane, along(tab, 4000), on_pins)
+  tab.pointer_down()
+  tab.pointer_up()
+  expect tab.is_visible("A strider remembers only 8 beats.")
+  expect rhythms_on(tab) == ["0.00, 0.30, 0.60, 0.90, 1.20, 1.50, 1.80, 2.10 s", "0.90 s"]
+  expect tab.is_disabled("Add a beat to the call") and tab.is_enabled("Add a beat to the answer")
+  tab.click("Undo")
+  expect tab.texts(css("[aria-pressed=true]")) == ["Shy reply"]
 }
 
 test "a double click adds a beat to the bare ruler, and removes one that's there" {

@@ -2,7 +2,7 @@
 // a beat's or a ruler's in lanes.tests, and a strider's or a starting mark's in board.tests.
 import test_tabs { BrowserTab, css, role, wait }
 import ../helpers {
-  middle_of, open_page, put_finger, rhythms_on, short_dance, slide_and_lift, starts_on,
+  middle_of, open_page, put_finger, rhythms_on, short_dance, slide_and_lift, small_sheet, starts_on,
 }
 
 with test_tabs
@@ -111,4 +111,17 @@ test "however two taps are made together, they share a beat, or the page says ne
     expect tab.is_disabled("Undo")
     tab.click("Redo")
   }
+}
+
+test "a finger on each starting mark would wipe out the rhythms, so neither tap is kept" {
+  tab = open_page(small_sheet, screen: :laptop, then_click: "Finish")
+  marks = ["call", "answer"].map(voice => middle_of(tab, "Starting place of the {voice}"))
+  put_finger(tab, marks[0], 1)
+  wait(10ms)
+  put_finger(tab, marks[1], 2)
+  for finger in [1, 2] { tab.finger_up(finger: finger) }
+  expect rhythms_on(tab) == ["0.00, 0.30 s", "1.80 s"] and tab.is_visible("36 of 36")
+  expect starts_on(tab) == ["translate(-138 -238)", "translate(138 -238)"]
+  expect tab.texts(css("p[role=status]"))
+    == ["Neither tap was kept: they'd wipe out the rhythms. Press Clear, or use the pads."]
 }

@@ -1,6 +1,7 @@
 // These measure the drawing's parts against each other.
-import test_tabs { open_tab, wait }
-import ./drawn { feet_of, lines_of, radii_of, read }
+import test_tabs { css, open_tab, wait }
+import vectors { vec2 }
+import ./drawn { feet_of, lines_of, placed, radii_of, read }
 
 with test_tabs
 
@@ -67,4 +68,12 @@ test "an answer a second late bends the line round the answerer" {
   expect line.all(
     point => ((point - call).length() - (point - answer).length()).is_near(60.0, 0.05)
   )
+}
+
+test "the starting distance is the right way up, whichever side the caller starts on" {
+  tab = open_tab("/#0.300_1800_{each("-138.-238.138.-238", "138.-238.-138.-238")}_12.3")
+  expect tab.texts(css("#dimension")) == ["55 mm"]
+  transform = read(tab, "g:has(> #dimension)", "transform") + read(tab, "#dimension", "transform")
+  upward = placed(transform, vec2(0.0, -1.0)) - placed(transform, vec2(0.0, 0.0))
+  expect (upward - vec2(0.0, -1.0)).length() < 1e-6
 }
