@@ -1,13 +1,10 @@
 // Hears taps one at a time, and treats a call and an answer at one instant as a pair.
 import ./courtship { Courtship, same_instant }
 import ./pond { Voice }
-import ./recording { Outcome, Recording, Refusal }
+import ./recording { Outcome, Refusal, Scene }
 
 // A strider can be tapped like its pad, except where a fumbled drag would then wipe out beats.
 pub data Tap { voices: List<Voice>, time: F64, is_on_strider: Bool = false }
-
-// All that a tap can change.
-pub data Scene { open: Recording?, courtship: Courtship }
 
 // If this tap turns out to be half of a pair, the scene first goes back to `fallback`.
 type Heard { tap: Tap, fallback: Scene, was_kept_alone: Bool = false }
@@ -74,7 +71,7 @@ pub fn Ear.hear(edit self, edit scene: Scene, tap: Tap) -> Hearing fails Refusal
   time = min(first.tap.time, tap.time)
   is_on_striders = @recent.all(heard => heard.tap.is_on_strider)
   outcome = hear_pair(edit scene, time, is_on_striders) catch refusal {
-    scene.open = scene.open.map(open => open.held_open(time))
+    scene.hold_open(time)
     @settle(scene)
     fail refusal
   }
@@ -94,21 +91,12 @@ fn Ear.settle(edit self, scene: Scene) {
 
 fn hear_alone(edit scene: Scene, voice: Voice, tap: Tap) -> Outcome {
   if tap.is_on_strider and scene.would_wipe(voice, tap.time) { return :dropped }
-  (open, outcome) = recording.hear(scene.open, edit scene.courtship, voice, tap.time)
-  scene.open = open
-  outcome
+  scene.record_tap(voice, tap.time)
 }
 
 fn hear_pair(edit scene: Scene, time: F64, is_on_striders: Bool) -> Outcome {
-  leader = recording.leader(scene.courtship)
-  if is_on_striders and scene.would_wipe(leader, time) { fail Refusal.would_wipe }
-  (open, outcome) = recording.hear_both(scene.open, edit scene.courtship, time)
-  scene.open = open
-  outcome
-}
-
-fn Scene.would_wipe(self, voice: Voice, time: F64) -> Bool {
-  recording.would_wipe(@open, @courtship, voice, time)
+  if is_on_striders and scene.would_wipe(scene.leader(), time) { fail Refusal.would_wipe }
+  scene.record_pair(time)
 }
 
 // In either order, a call and an answer at one instant give just what Both would at the earlier
@@ -134,10 +122,7 @@ pub proof fn pair_is_both(start: Scene, first: Tap, second: Tap) {
   claim if start.courtship.call.is_silent()
       or start.courtship.answer.is_silent()
       or both.is_on_strider {
-    (every beat in start.courtship.call.beats { by_pair.scene.courtship.call.beats.has(beat) })
-      and (every beat in start.courtship.answer.beats {
-        by_pair.scene.courtship.answer.beats.has(beat)
-      })
+    recording.keeps_every_beat(start.courtship, by_pair.scene.courtship)
   }
 
   // The first tap is still waiting for its partner when the second comes.

@@ -13,87 +13,107 @@ const latest_reply = 3500
 
 pub type Recording { bar_began: F64, last_tap: F64 }
 
+// All that a tap can change.
+pub data Scene { open: Recording?, courtship: Courtship }
+
 // A tap begins a new bar, adds a beat to the present one, or finds no room in it.
 pub type Outcome = began | added | dropped
 
 // Why two taps at one instant can't both be kept.
 pub type Refusal = full(Voice) | too_soon(Voice) | missed_bar | would_wipe
 
-// Takes one strider's tap, and returns the recording that's open afterward.
-pub fn hear(
-  open: Recording?,
-  edit courtship: Courtship,
-  voice: Voice,
-  time: F64,
-) -> (Recording, Outcome) {
-  // Only an open recording drops a tap, and then nothing changes.
-  claim if result.1 == :dropped {
-    open is not none and identical(courtship, old courtship)
+// Records one strider's tap, and leaves a recording open.
+pub fn Scene.record_tap(edit self, voice: Voice, time: F64) -> Outcome {
+  claim @open is not none
+
+  // Only an open recording drops a tap, and then no beat changes.
+  claim if result == :dropped {
+    old @open is not none and identical(@courtship, old @courtship)
   } else {
-    not courtship.rhythm(voice).is_silent()
+    not @courtship.rhythm(voice).is_silent()
   }
 
   // Only a tap that `would_wipe` warns of can lose a beat, of either strider.
-  claim if not would_wipe(open, old courtship, voice, time) {
-    (every beat in old courtship.call.beats { courtship.call.beats.has(beat) })
-      and (every beat in old courtship.answer.beats { courtship.answer.beats.has(beat) })
-  }
+  claim if not (old self).would_wipe(voice, time) { keeps_every_beat(old @courtship, @courtship) }
 
   // Real times never make a NaN, which wouldn't equal itself.
-  claim if open == open and time.abs() <= 1e12 { result.0 == result.0 }
+  claim if old @open == old @open and time.abs() <= 1e12 { @open == @open }
 
-  if open is some(present) and present.takes(courtship, voice, time) {
+  if @open is some(present) and present.takes(@courtship, voice, time) {
     var recording = copy present
-    is_kept = recording.tap(edit courtship, voice, time)
-    return (recording, if is_kept { :added } else { :dropped })
+    is_kept = recording.tap(edit @courtship, voice, time)
+    @open = recording
+    return if is_kept { :added } else { :dropped }
   }
 
-  (Recording.begin(edit courtship, voice, time), :began)
+  @open = Recording.begin(edit @courtship, voice, time)
+  :began
 }
 
-// Takes a tap of each strider at one instant, and either keeps both or changes nothing.
-pub fn hear_both(open: Recording?, edit courtship: Courtship, time: F64) -> (Recording, Outcome) {
-  claim if fails { identical(courtship, old courtship) }
-  claim are_new_beats_shared(old courtship, courtship)
+// Records a tap of each strider at one instant, and either keeps both or changes nothing.
+pub fn Scene.record_pair(edit self, time: F64) -> Outcome {
+  claim if fails { identical(self, old self) } else { @open is not none }
+  claim are_new_beats_shared(old @courtship, @courtship)
 
   // They then share a beat, which is at this instant unless it begins a bar.
   claim if succeeds {
-    any beat in courtship.call.beats {
-      courtship.answer.beats.has(beat)
-        and (result.1 == :began
-          or (open is some(present)
-            and beat == beat_for_both(old courtship, present.elapsed(time))))
+    any beat in @courtship.call.beats {
+      @courtship.answer.beats.has(beat)
+        and (result == :began
+          or (old @open is some(present)
+            and beat == beat_for_both(old @courtship, present.elapsed(time))))
     }
   }
 
   // A recording refuses them just if they're outside its bar, or a strider has no room.
-  claim if open is some(present) and present.takes(old courtship, leader(old courtship), time) {
+  claim if old @open is some(present) and present.takes(old @courtship, old @leader(), time) {
     succeeds
-      == (Beat.of(beat_for_both(old courtship, present.elapsed(time))) is some(beat)
-        and can_have(old courtship.call, beat)
-        and can_have(old courtship.answer, beat))
+      == (Beat.of(beat_for_both(old @courtship, present.elapsed(time))) is some(beat)
+        and can_have(old @courtship.call, beat)
+        and can_have(old @courtship.answer, beat))
   }
 
   // A new courtship is never refused, and nothing else loses a beat.
-  claim if would_wipe(open, old courtship, leader(old courtship), time) {
-    succeeds and courtship.call.beats == [0] and courtship.answer.beats == [0]
+  claim if (old self).would_wipe(old @leader(), time) {
+    succeeds and @courtship.call.beats == [0] and @courtship.answer.beats == [0]
   } else {
-    (every beat in old courtship.call.beats { courtship.call.beats.has(beat) })
-      and (every beat in old courtship.answer.beats { courtship.answer.beats.has(beat) })
+    keeps_every_beat(old @courtship, @courtship)
   }
 
-  voice = leader(courtship)
-  if open is some(present) and present.takes(courtship, voice, time) {
-    beat = Beat.of(beat_for_both(courtship, present.elapsed(time))) else fail Refusal.missed_bar
-    share(edit courtship, beat)
-    return (present.held_open(time), :added)
+  voice = @leader()
+  if @open is some(present) and present.takes(@courtship, voice, time) {
+    beat = Beat.of(beat_for_both(@courtship, present.elapsed(time))) else fail Refusal.missed_bar
+    share(edit @courtship, beat)
+    @hold_open(time)
+    return :added
   }
 
-  var renewed = copy courtship
+  var renewed = copy @courtship
   begun = Recording.begin(edit renewed, voice, time)
   share(edit renewed, renewed.rhythm(voice).beats[0])
-  courtship = renewed
-  (begun, :began)
+  self = Scene { open: begun, courtship: renewed }
+  :began
+}
+
+// Whether this tap would throw beats away, to start a new courtship.
+pub fn Scene.would_wipe(self, voice: Voice, time: F64) -> Bool {
+  is_taken = @open is some(present) and present.takes(@courtship, voice, time)
+  not is_taken and not @courtship.rhythm(voice).is_silent()
+}
+
+// Of two taps together, that of a strider that owes a reply decides which bar they go in.
+pub fn Scene.leader(self) -> Voice {
+  if @courtship.waits_for(:answer) { :answer } else { :call }
+}
+
+// Any tap breaks the silence that closes a recording, even one that isn't kept.
+pub fn Scene.hold_open(edit self, time: F64) {
+  if edit @open is some(present) { present.last_tap = time }
+}
+
+pub spec fn keeps_every_beat(before: Courtship, after: Courtship) -> Bool {
+  (every beat in before.call.beats { after.call.beats.has(beat) })
+    and (every beat in before.answer.beats { after.answer.beats.has(beat) })
 }
 
 // Neither strider has gained a beat that the other lacks, which would draw only curves.
@@ -102,11 +122,6 @@ pub spec fn are_new_beats_shared(before: Courtship, after: Courtship) -> Bool {
     and (every beat in after.answer.beats {
       before.answer.beats.has(beat) or after.call.beats.has(beat)
     })
-}
-
-// Of two taps together, that of a strider that owes a reply decides which bar they go in.
-pub fn leader(courtship: Courtship) -> Voice {
-  if courtship.waits_for(:answer) { :answer } else { :call }
 }
 
 // Either strider's beat if there's one at about this time, or else the nearest hundredth.
@@ -144,12 +159,6 @@ fn share(edit courtship: Courtship, beat: Beat) {
 spec fn can_have(rhythm: Rhythm, beat: Beat) -> Bool {
   rhythm.beats.has(beat)
     or (rhythm.beats.size < 8 and every other in rhythm.beats { (other - beat).abs() >= 80 })
-}
-
-// Whether this tap would throw beats away, to start a new courtship.
-pub fn would_wipe(open: Recording?, courtship: Courtship, voice: Voice, time: F64) -> Bool {
-  is_taken = open is some(present) and present.takes(courtship, voice, time)
-  not is_taken and not courtship.rhythm(voice).is_silent()
 }
 
 // Starts a new bar with this tap. If the partner is still waiting for a reply, its rhythm is kept.
@@ -193,9 +202,6 @@ pub fn Recording.elapsed(self, time: F64) -> F64 { time - @bar_began }
 pub fn Recording.is_closed(self, time: F64) -> Bool {
   time > max(@last_tap, @bar_began + F64(bar_length)) + closing_silence
 }
-
-// Any tap breaks the silence that closes a recording, even one that isn't kept.
-pub fn Recording.held_open(self, time: F64) -> Recording { Recording { ..self, last_tap: time } }
 
 // Whether a tap belongs to this recording, or should begin another.
 fn Recording.takes(self, courtship: Courtship, voice: Voice, time: F64) -> Bool {

@@ -1,9 +1,9 @@
 // What a tap does to the page.
 import ./courtship { Courtship }
-import ./pairing { Ear, Hearing, Scene, Tap }
+import ./pairing { Ear, Hearing, Tap }
 import ./playback
 import ./pond { Voice }
-import ./recording { Refusal }
+import ./recording { Refusal, Scene }
 import ./sound
 import ./studio
 
