@@ -8,8 +8,7 @@ type Session {
 
 fn Session.tap(edit self, voices: [Voice], time: F64) -> Refusal? {
   if @scene.open?.is_closed(time) == true { @scene.open = none }
-  _ = @ear.hear(edit @scene, Tap { voices, time }) catch refusal { return refusal }
-  none
+  if @ear.hear(edit @scene, Tap { voices, time }).outcome is :refused(why) { why } else { none }
 }
 
 // Makes each tap after its rest, and returns the time of the last too.

@@ -1,4 +1,5 @@
-// Turns taps into beats. Its times are the page's, in milliseconds.
+// The last of a tap's three layers, which tapping.stet lists. It decides which bar a tap or a pair
+// goes in, and which beats it makes. Its times are the page's, in milliseconds.
 import ./courtship { Courtship, same_instant }
 import ./pond { Voice }
 import ./rhythm { Beat, Rhythm, bar_length, shortest_rest }
@@ -16,8 +17,9 @@ pub type Recording { bar_began: F64, last_tap: F64 }
 // All that a tap can change.
 pub data Scene { open: Recording?, courtship: Courtship }
 
-// A tap begins a new bar, adds a beat to the present one, or finds no room in it.
-pub type Outcome = began | added | dropped
+// A tap or a pair begins a new bar, or adds to the present one. If it can't, a lone tap is dropped
+// with nothing said, and a pair is refused.
+pub type Outcome = began | added | dropped | refused(Refusal)
 
 // Why two taps at one instant can't both be kept.
 pub type Refusal = full(Voice) | too_soon(Voice) | missed_bar | would_wipe

@@ -1,6 +1,10 @@
-// What a tap does to the page.
+// What a tap does to the page. A tap goes through three layers:
+//
+// 1. This file decides when a press has become a tap, and afterward shows and sounds what it did.
+// 2. pairing.stet *hears* it, and decides whether it's alone or half of a pair.
+// 3. recording.stet *records* the tap or the pair, and decides which beats it makes.
 import ./courtship { Courtship }
-import ./pairing { Ear, Hearing, Tap }
+import ./pairing { Ear, Tap, Verdict }
 import ./playback
 import ./pond { Voice }
 import ./recording { Refusal, Scene }
@@ -28,62 +32,63 @@ pub fn withdraw(pointer: Int) { @undecided.retain(press => press.pointer != poin
 // A press that hasn't been withdrawn by now was a tap.
 pub fn lift(pointer: Int) {
   if @undecided.first_where(press => press.pointer == pointer) is some(lifted) {
-    settle(lifted.time)
+    confirm_presses_until(lifted.time)
   }
 }
 
-// Taps have to be recorded in order, so each one settles the presses before it as taps too.
-fn settle(time: F64) {
+// Taps have to be recorded in order, so each one makes the presses before it taps too.
+fn confirm_presses_until(time: F64) {
   while @undecided.any(press => press.time <= time) {
     oldest = @undecided.remove(0)
-    record(Tap { voices: [oldest.voice], time: oldest.time, is_on_strider: true })
+    carry_out(Tap { voices: [oldest.voice], time: oldest.time, is_on_strider: true })
   }
 }
 
 pub fn tap(voices: [Voice], time: F64) {
   studio.show(:blueprint)
-  settle(time)
-  record(Tap { voices, time })
+  confirm_presses_until(time)
+  carry_out(Tap { voices, time })
 }
 
-fn record(made: Tap) {
+fn carry_out(made: Tap) {
   var scene = Scene { open: playback.recording_at(made.time), courtship: studio.courtship }
-  Hearing { outcome, made_on, voices } = @ear.hear(edit scene, made) catch why {
-    refuse(why, scene)
-    return
+  verdict = @ear.hear(edit scene, made)
+
+  // A pair's first tap may already have been kept, and may even have begun a recording.
+  is_taken_back = verdict.made_on != studio.courtship
+  if is_taken_back { studio.retract(verdict.made_on) }
+
+  match scene.open {
+    some(open) if verdict.outcome == :began => {
+      playback.start_listening(open, made.time)
+      studio.step_to(scene.courtship)
+    }
+    some(open) => {
+      playback.keep_listening(open)
+      studio.amend(scene.courtship)
+    }
+    none => if is_taken_back { playback.finish() }
   }
 
-  open = scene.open else return
-  if outcome != :dropped { @refused = none }
-  if made_on != studio.courtship { studio.retract(made_on) }
-  if outcome == :began {
-    playback.start_listening(open, made.time)
-    studio.step_to(scene.courtship)
-  } else {
-    playback.keep_listening(open)
-    studio.amend(scene.courtship)
+  match verdict.outcome {
+    :began | :added => {
+      @refused = none
+      sound_new_beats(verdict, scene.courtship)
+    }
+    :dropped => {}
+    :refused(why) => explain(why)
   }
+}
 
-  for voice in voices {
-    rhythm = scene.courtship.rhythm(voice)
-    if outcome == :began or rhythm != made_on.rhythm(voice) {
+// A pair that falls on a beat which a strider already has doesn't sound that one again.
+fn sound_new_beats(verdict: Verdict, courtship: Courtship) {
+  for voice in verdict.unsounded {
+    rhythm = courtship.rhythm(voice)
+    if verdict.outcome == :began or rhythm != verdict.made_on.rhythm(voice) {
       sound.wake()
       sound.play(voice, rhythm.beats.size - 1)
     }
   }
-}
-
-// The pair's first tap may have been kept, and may even have begun a recording.
-fn refuse(why: Refusal, scene: Scene) {
-  is_taken_back = scene.courtship != studio.courtship
-  if is_taken_back { studio.retract(scene.courtship) }
-  if scene.open is some(open) {
-    playback.keep_listening(open)
-  } else if is_taken_back {
-    playback.finish()
-  }
-
-  explain(why)
 }
 
 action explain(why: Refusal) {
