@@ -9,6 +9,18 @@ import ./studies
 // link.
 pub type Version { courtship: Courtship, title: Text, framed: Framing, links_opened: Int }
 
+// The step for Undo that's under way, if any. All that one drag changes is a single step, and so is
+// all that one recording does. A step goes into the history with its first real change.
+type Step =
+  // The next change begins a step.
+  | ended
+  // Further drags join the step, until they let go.
+  | dragging
+  // The latest change was a tap's, and began the step. So taking it back takes the step back too.
+  | first_tap(history_before: History<Version>)
+  // The latest change was a tap's, and joined the step of an earlier one.
+  | later_tap
+
 pub const opening = studies.shy_reply
 
 pub var courtship = opening
@@ -17,40 +29,47 @@ pub var framed = framing.usual
 pub live is_print = @framed.view == :print
 var links_opened = 0
 pub var history = History<Version>.new()
+var step = Step.ended
 
-// All the changes that one drag makes are a single step for Undo.
-pub var is_dragging = false
+// Makes the change of a tap that starts a recording.
+pub fn begin_taps(changed: Courtship) {
+  @step = :ended
+  add_tap(changed)
+}
 
-// A step goes into the history with its first real change, which may not be its first tap.
-var is_step_recorded = false
-
-// The history as it was before the latest change, if that change added a step to it.
-var earlier_history: History<Version>? = none
-
-// Changes the courtship as a part of the latest step.
-pub fn amend(changed: Courtship) {
+// Makes the change of a tap as a part of its recording's step.
+pub fn add_tap(changed: Courtship) {
   if changed == @courtship { return }
-  @earlier_history = if @is_step_recorded { none } else { @history }
-  if not @is_step_recorded { @history.record(present()) }
-  @is_step_recorded = true
+  if @step is :first_tap(_) | :later_tap {
+    @step = :later_tap
+  } else {
+    @step = :first_tap(@history)
+    @history.record(present())
+  }
+
   @courtship = changed
 }
 
-// Goes back to the courtship from before the latest change, and leaves nothing for Undo or Redo.
-pub fn retract(earlier: Courtship) {
-  if @earlier_history.take() is some(history) {
-    @history = history
-    @is_step_recorded = false
+// Goes back to the courtship from before the latest tap, and puts Undo and Redo back as they were
+// then. Any other change ends the recording, and after that no tap can be taken back.
+pub fn take_back_tap(earlier: Courtship) {
+  match @step {
+    :first_tap(history_before) => {
+      @history = history_before
+      @step = :ended
+    }
+    :later_tap => {}
+    :ended | :dragging => panic("the latest change wasn't a tap's")
   }
 
   @courtship = earlier
 }
 
 // Changes the courtship as a step of its own.
-pub fn step_to(changed: Courtship) {
-  @is_step_recorded = false
-  amend(changed)
-  @is_dragging = false
+fn step_to(changed: Courtship) {
+  if changed != @courtship { @history.record(present()) }
+  @courtship = changed
+  @step = :ended
 }
 
 pub fn open(chosen: Courtship) {
@@ -84,14 +103,17 @@ pub fn drag(change: fn(edit Courtship)) {
   var changed = copy @courtship
   change(edit changed)
   if changed == @courtship { return }
-  if @is_dragging { amend(changed) } else { step_to(changed) }
-  @is_dragging = true
+  if @step is not :dragging { @history.record(present()) }
+  @courtship = changed
+  @step = :dragging
   playback.finish()
 }
 
+// Every key and pointer that comes up calls this, so it has to leave a recording's step alone.
 pub fn let_go() {
-  if @is_dragging { playback.unfold_soon() }
-  @is_dragging = false
+  if @step is not :dragging { return }
+  @step = :ended
+  playback.unfold_soon()
 }
 
 // Makes a change that takes just one click or key.
@@ -122,7 +144,7 @@ fn restore(version: Version) {
   }
 
   @links_opened = version.links_opened
-  @is_dragging = false
+  @step = :ended
   playback.finish()
 }
 

@@ -56,16 +56,16 @@ fn carry_out(made: Tap) {
 
   // A pair's first tap may already have been kept, and may even have begun a recording.
   is_taken_back = verdict.made_on != studio.courtship
-  if is_taken_back { studio.retract(verdict.made_on) }
+  if is_taken_back { studio.take_back_tap(verdict.made_on) }
 
   match scene.open {
     some(open) if verdict.outcome == :began => {
       playback.start_listening(open, made.time)
-      studio.step_to(scene.courtship)
+      studio.begin_taps(scene.courtship)
     }
     some(open) => {
       playback.keep_listening(open)
-      studio.amend(scene.courtship)
+      studio.add_tap(scene.courtship)
     }
     none => if is_taken_back { playback.finish() }
   }
