@@ -10,30 +10,22 @@ import ../sheet/sheet { Sheet }
 import ../studio
 import ../tapping
 import ../titles
+import ./grips { Grips }
 
 // How far behind its forefeet the middle of a strider's body is.
 const to_body = 55.0
 
-// A press that wanders fewer pixels than this is a tap, however large the sheet is drawn.
-pub const slack = 8.0
+// Where on the pond a strider was pressed, and where it started from then.
+data HeldStrider { voice: Voice, pressed_at: Vec2<F64>, start: Vec2<F64> }
 
-data Grip {
-  voice: Voice,
-  from: Vec2<F64>,
-  on_screen: Vec2<F64>,
-  start: Vec2<F64>,
-  has_moved: Bool = false,
-}
-
-// What each pointer is holding, by its id.
-var grips = Map<Int, Grip>()
+var held_striders = Grips<HeldStrider>()
 
 // The print has no handles, so a strider that was being held neither moves nor taps.
-task lose_grips {
+task drop_for_print {
   run while studio.is_print
 
-  for pointer, _ in @grips { tapping.withdraw(pointer) }
-  @grips.clear()
+  for pointer in @held_striders.pointers() { tapping.withdraw(pointer) }
+  @held_striders.cancel_all()
 }
 
 pub view Board() {
@@ -44,9 +36,9 @@ pub view Board() {
     id="views"
     class="board"
     tabindex={none}
-    on.pointermove={follow(event)}
-    on.pointerup={release(event)}
-    on.pointercancel={cancel(event)}
+    on.pointermove={drag_strider(event)}
+    on.pointerup={lift_from_strider(event)}
+    on.pointercancel={drop_strider(event)}
   >
     if studio.is_print {
       <Print
@@ -71,6 +63,8 @@ fn body_of(voice: Voice) -> Vec2<F64> {
   pose.carry(studio.courtship.places.start(voice)) - vec2(heading.cos(), heading.sin()) * to_body
 }
 
+// A handle's empty `on.pointermove` makes it keep a pointer that strays outside it. The moves then
+// bubble up to the board, which handles them.
 view BodyHandle(voice: Voice) {
   live body = sheet.to_percent(body_of(voice))
 
@@ -78,11 +72,12 @@ view BodyHandle(voice: Voice) {
     class="handle body voice-{voice.name}"
     style.left="{@body.x}%"
     style.top="{@body.y}%"
-    on.pointerdown={take_hold(voice, event)}
+    on.pointerdown={grab_strider(voice, event)}
     on.pointermove={}
   ></div>
 }
 
+// It keeps its pointer as a BodyHandle does.
 view StartHandle(voice: Voice) {
   live start = studio.courtship.places.start(voice)
 
@@ -92,7 +87,7 @@ view StartHandle(voice: Voice) {
     data-tip="Drag, or use the arrow keys"
     style.left="{sheet.to_percent(@start).x}%"
     style.top="{sheet.to_percent(@start).y}%"
-    on.pointerdown={take_hold(voice, event)}
+    on.pointerdown={grab_strider(voice, event)}
     on.pointermove={}
     on.keydown={step(voice, event)}
   ></button>
@@ -112,32 +107,28 @@ fn dragged_by(pressed: Voice, point: Vec2<F64>) -> Voice {
   if (body_of(pressed.partner()) - point).length() < to_own { pressed.partner() } else { pressed }
 }
 
-fn take_hold(pressed: Voice, event: PointerEvent) {
-  if event.button != 0 { return }
-  from = pointed_at(event) else return
-  voice = dragged_by(pressed, from)
-  start = studio.courtship.places.start(voice)
-  @grips[event.id] = Grip { voice, from, on_screen: vec2(event.client_x, event.client_y), start }
-  tapping.press_strider(event.id, pressed, event.time_stamp)
+fn grab_strider(pressed: Voice, event: PointerEvent) {
+  pressed_at = pointed_at(event) else return
+  voice = dragged_by(pressed, pressed_at)
+  held = HeldStrider { voice, pressed_at, start: studio.courtship.places.start(voice) }
+  if @held_striders.take_hold(held, :wide, event) {
+    tapping.press_strider(event.id, pressed, event.time_stamp)
+  }
 }
 
-fn follow(event: PointerEvent) {
-  held = @grips.get(event.id) else return
-  moved = (pointed_at(event) else return) - held.from
-  wandered = vec2(event.client_x, event.client_y) - held.on_screen
-  if wandered.length() < slack and not held.has_moved { return }
-  @grips[event.id] = Grip { ..held, has_moved: true }
+fn drag_strider(event: PointerEvent) {
+  (held, _) = @held_striders.follow(event) else return
+  moved = (pointed_at(event) else return) - held.pressed_at
   tapping.withdraw(event.id)
   studio.drag((edit it) => it.places.move(held.voice, held.start + moved))
 }
 
-fn release(event: PointerEvent) {
-  _ = @grips.swap_remove(event.id)
-  tapping.lift(event.id)
+fn lift_from_strider(event: PointerEvent) {
+  if @held_striders.release(event) is not none { tapping.lift(event.id) }
 }
 
-fn cancel(event: PointerEvent) {
-  _ = @grips.swap_remove(event.id)
+fn drop_strider(event: PointerEvent) {
+  @held_striders.cancel(event)
   tapping.withdraw(event.id)
 }
 

@@ -1,26 +1,11 @@
 // Both rhythms on a ruler, where their beats can be nudged, added and removed.
 import icons { Icon }
-import page
-import vectors { Vec2, vec2 }
 import widgets/toasts
 import ../playback
 import ../pond { Voice }
-import ../rhythm { Beat, Rhythm, bar_length, most_beats, seconds }
+import ../rhythm { Beat, bar_length, most_beats, seconds }
 import ../studio
-import ./board { slack }
-
-// A pin moves one beat, the tie under the pins moves them all, and the bare ruler moves none.
-type Handle = pin(index: Int) | tie | ruler
-data Grip { handle: Handle, from: Vec2<F64>, time: Int, is_drag: Bool = false }
-data Tap { voice: Voice, handle: Handle }
-
-// A press on a pin or the tie is a drag once it has gone this many pixels along the ruler.
-const shortest_nudge = 2.0
-
-// What the last two presses tapped, or none for a drag. A browser counts a short drag as a click
-// too, on whatever is under it by then, so a click is believed only if these agree.
-var earlier_tap: Tap? = none
-var latest_tap: Tap? = none
+import ./lane_presses { Handle, presses_on }
 
 pub view Lanes() {
   <div class="lanes" role="group" aria-label="Beats" tabindex="-1">
@@ -37,87 +22,24 @@ pub view Lanes() {
 }
 
 view Lane(voice: Voice) {
-  // What each pointer is holding, by its id.
-  var grips = Map<Int, Grip>()
-
-  // The rhythm that a drag has just left.
-  var as_dragged: Rhythm? = none
-
-  // The index of the pin that the pointer is on.
-  var aimed_at = 0
   live beats = studio.courtship.rhythm(voice).beats
-
-  // If anything but a drag changes the rhythm, what was being held may be another beat, or gone.
-  task lose_grips {
-    restart on @beats
-
-    if @as_dragged.take() != studio.courtship.rhythm(voice) { @grips.clear() }
-  }
-
-  fn take_hold(handle: Handle, time: Int, event: PointerEvent) {
-    @earlier_tap = @latest_tap.take()
-    if event.button == 0 {
-      @grips[event.id] = Grip { handle, from: vec2(event.client_x, event.client_y), time }
-    }
-  }
-
-  // Close pins overlap, and the browser would always choose the later.
-  fn aim(event: PointerEvent) {
-    box = page.rect("#lane-{voice.name}") else return
-    time = (event.client_x - box.x) / box.width * F64(bar_length)
-    beat = Beat(time.round().to_int_clamped(0, bar_length))
-    @aimed_at = studio.courtship.rhythm(voice).nearest(beat) else return
-  }
-
-  fn take_pin(event: PointerEvent) {
-    aim(event)
-    take_hold(:pin(@aimed_at), @beats[@aimed_at], event)
-  }
-
-  fn follow(event: PointerEvent) {
-    held = @grips.get(event.id) else return
-    moved = vec2(event.client_x, event.client_y) - held.from
-    is_far = if held.handle == :ruler {
-      moved.length() >= slack
-    } else {
-      moved.x.abs() >= shortest_nudge
-    }
-
-    if not is_far and not held.is_drag { return }
-    @grips[event.id] = Grip { ..held, is_drag: true }
-    time = F64(held.time) + moved.x / event.width * F64(bar_length)
-    move(voice, held.handle, studio.courtship.snap(voice, time))
-    @as_dragged = studio.courtship.rhythm(voice)
-  }
-
-  fn release(event: PointerEvent) {
-    held = @grips.swap_remove(event.id) else return
-    if not held.is_drag { @latest_tap = Tap { voice, handle: held.handle } }
-  }
-
-  fn add(event: PointerEvent) {
-    if @latest_tap != (Tap { voice, handle: :ruler }) { return }
-    time = studio.courtship.snap(voice, event.x / event.width * F64(bar_length))
-    beat = Beat.of(time) else return
-    if @beats.size == most_beats { toasts.show("A strider remembers only {most_beats} beats.") }
-    studio.revise((edit it) => { _ = it.rhythm(voice).add(beat) })
-  }
-
-  fn double_click() {
-    tap = Tap { voice, handle: :pin(@aimed_at) }
-    if @earlier_tap == tap and @latest_tap == tap { remove(voice, @aimed_at) }
-  }
+  live presses = presses_on(
+    voice,
+    on.drag: move(voice, value.handle, value.time),
+    on.tap_ruler: add(voice, value),
+    on.double_tap_pin: remove(voice, value),
+  )
 
   <span class="name voice-{voice.name}">{voice.label}</span>
   <div
     id="lane-{voice.name}"
     class="lane voice-{voice.name}"
     role="presentation"
-    on.click={if event.target_is_self { add(event) }}
-    on.pointerdown={if event.target_is_self { take_hold(:ruler, 0, event) }}
-    on.pointermove={follow(event)}
-    on.pointerup={release(event)}
-    on.pointercancel={_ = @grips.swap_remove(event.id)}
+    on.click={if event.target_is_self { @presses.click_ruler(event) }}
+    on.pointerdown={if event.target_is_self { @presses.press_ruler(event) }}
+    on.pointermove={@presses.slide(event)}
+    on.pointerup={@presses.lift(event)}
+    on.pointercancel={@presses.cancel(event)}
   >
     if @beats.size > 1 {
       <Slider
@@ -125,7 +47,7 @@ view Lane(voice: Voice) {
         aria-label="Whole {voice.name}"
         style.width="{percent(@beats[@beats.size - 1] - @beats[0])}%"
         time={@beats[0]}
-        on.pointerdown={take_hold(:tie, @beats[0], event)}
+        on.pointerdown={@presses.press_tie(event)}
         on.step={move(voice, :tie, value)}
       />
     }
@@ -133,14 +55,14 @@ view Lane(voice: Voice) {
       <Slider
         id="pin-{voice.name}-{index}"
         class="pin"
-        class.aimed={index == @aimed_at}
+        class.aimed={index == @presses.aimed_at}
         aria-label="{voice.label} beat {index + 1}"
         time={beat}
-        on.pointerdown={take_pin(event)}
-        on.pointermove={if @grips.is_empty() { aim(event) }}
+        on.pointerdown={@presses.press_pin(event)}
+        on.pointermove={@presses.hover_pin(event)}
         on.step={move(voice, :pin(index), value)}
-        on.click={Window.focus("pin-{voice.name}-{@aimed_at}")}
-        on.dblclick={double_click()}
+        on.click={Window.focus("pin-{voice.name}-{@presses.aimed_at}")}
+        on.dblclick={@presses.double_click_pin()}
         on.keydown={if event.key is "Delete" | "Backspace" { remove(voice, index) }}
       />
     }
@@ -156,6 +78,8 @@ view Lane(voice: Voice) {
   </button>
 }
 
+// Its empty `on.pointermove` makes it keep a pointer that strays outside it. The moves then bubble
+// up to the lane, which handles them.
 view Slider(time: Int, on.step: Int, ...div) {
   fn step(event: KeyEvent) {
     size = if event.shift { 100 } else { 10 }
@@ -184,16 +108,23 @@ view Slider(time: Int, on.step: Int, ...div) {
 
 fn percent(time: Int) -> F64 { F64(100 * time) / F64(bar_length) }
 
-// A key may have replaced the rhythm in the middle of a drag, so the pin may have gone.
 fn move(voice: Voice, handle: Handle, time: Int) {
   studio.drag((edit it) => {
     edit held = it.rhythm(voice)
     match handle {
-      :pin(index) => if index < held.beats.size { held.nudge(index, time) }
+      :pin(index) => held.nudge(index, time)
       :tie => held.start_at(time.clamp(0, bar_length))
       :ruler => {}
     }
   })
+}
+
+fn add(voice: Voice, beat: Beat) {
+  if studio.courtship.rhythm(voice).is_full() {
+    toasts.show("A strider remembers only {most_beats} beats.")
+  }
+
+  studio.revise((edit it) => { _ = it.rhythm(voice).add(beat) })
 }
 
 // The new beat takes the focus, so that the arrow keys can put it in its place.
