@@ -85,6 +85,20 @@ pub fn Courtship.petal(self) -> List<Line> {
   @lines(@calm_at())
 }
 
+// The petal without its repeats. Two finished lines are the same line if their answers lag their
+// calls by the same time, as many do in even rhythms.
+pub fn Courtship.distinct_lines(self) -> List<Line> {
+  var distinct = List<Line>(), lags = Set<Int>()
+  for line in take @petal() {
+    lag = line.answer - line.call
+    if lags.has(lag) { continue }
+    lags.add(lag)
+    distinct.push(line)
+  }
+
+  distinct
+}
+
 // There's one true line for each call and answer whose ripples have met by `now`, and no other.
 pub spec fn Courtship.has_drawn(self, drawn: [Line], now: Size) -> Bool {
   gap = @places.gap()

@@ -13,6 +13,12 @@ test "two full rhythms leave 64 lines, and a beat that's too late for some leave
   expect courtship_of(call, [4500]).petal().map(line => line.call) == [600, 700]
 }
 
+test "of the lines that have one lag, only the first is distinct" {
+  distinct = courtship_of([0, 300], [0, 300, 700]).distinct_lines()
+  expect distinct.map(line => (line.call, line.answer))
+    == [(0, 0), (0, 300), (0, 700), (300, 0), (300, 700)]
+}
+
 test "a time snaps to the partner's beat from 35 ms away, and no farther" {
   courtship = courtship_of([0, 1003], [2003])
   expect [967.0, 968.0, 1038.0, 1039.0].map(time => courtship.snap(:answer, time))

@@ -60,11 +60,8 @@ fn trails_on_pond(courtship: Courtship) -> List<Trail> {
   places = courtship.places
   ahead = (places.start(:answer) - places.start(:call)) / F64(places.gap())
   sideways = vec2(-ahead.y, ahead.x)
-  var trails = List<Trail>(), lags = Set<Int>()
-  for line in courtship.petal() {
-    // Two finished lines with the same lag are the same line.
-    if lags.has(line.answer - line.call) { continue }
-    lags.add(line.answer - line.call)
+  var trails = List<Trail>()
+  for line in courtship.distinct_lines() {
     outward = line.fine_points(places.gap())
     inward = outward[1..].reversed().map(((along, aside)) => (along, -aside))
     trails.push(

@@ -26,8 +26,7 @@ pub view Rosette(courtship: Courtship, done: Size) {
 
 // The more lines there are in a layer, the finer the pen, so that they don't run into a blot.
 pub fn pen_for(courtship: Courtship) -> F64 {
-  lags = Set.of(courtship.petal().map(line => line.answer - line.call))
-  crowding = F64(lags.size * courtship.dance.petals) / 110.0
+  crowding = F64(courtship.distinct_lines().size * courtship.dance.petals) / 110.0
   1.0 / max(crowding, 0.8).pow(0.65)
 }
 

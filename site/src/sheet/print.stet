@@ -56,8 +56,8 @@ pub view Print(title: Str, courtship: Courtship, paper: Paper, width: F64, state
 }
 
 view Lace(courtship: Courtship, enlarged: Enlargement, width: F64) {
-  live curves = strokes.through(enlarged.trails)
-  live tips = strokes.ends_of(enlarged.trails)
+  live curves = strokes.printed_curves(enlarged.trails)
+  live tips = strokes.printed_tips(enlarged.trails)
 
   // The pen is as bold for the ornament's width as the blueprint's is for the pond's.
   live pen = ornament.pen_for(courtship) * width / (2.0 * pond_radius)

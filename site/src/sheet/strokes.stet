@@ -48,12 +48,12 @@ pub fn tips(lines: [Line], places: Places) -> Text {
   path
 }
 
-// These are the print's curves and tips.
-pub fn through(trails: [Trail]) -> Text {
+// The print's curves and tips come from its enlarged trails, which are in millimeters.
+pub fn printed_curves(trails: [Trail]) -> Text {
   trails.map(trail => "M{trail.map(spot => on_paper(spot)).join("L")}").join("")
 }
 
-pub fn ends_of(trails: [Trail]) -> Text {
+pub fn printed_tips(trails: [Trail]) -> Text {
   trails.map(trail => "M{on_paper(trail[0])}h0M{on_paper(trail[trail.size - 1])}h0").join("")
 }
 
