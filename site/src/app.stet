@@ -12,8 +12,6 @@ import ./controls/steps { DanceSteps }
 import ./controls/transport { Transport }
 import ./controls/views { ViewSwitch }
 import ./keys
-import ./playback
-import ./sheet/sheet { Sheet }
 import ./sound
 import ./studio
 

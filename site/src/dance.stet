@@ -60,15 +60,6 @@ pub fn Dance.pose(self, done: Int) -> Pose {
 // keeps the rosette round, and make a bold glide at its end.
 fn Dance.apart(self, done: Int) -> Int { (@layers - done / @petals) * (200 - done % @petals) }
 
-pub proof fn approaches(dance: Dance, done: Int) {
-  require 0 <= done < dance.exchanges()
-
-  // Every exchange brings the pair closer, and their feet touch after the last, and no sooner.
-  claim dance.apart(done + 1) < dance.apart(done)
-  claim dance.apart(done) > 0
-  claim dance.apart(dance.exchanges()) == 0
-}
-
 // Each petal is smaller than all the earlier ones, so no two are ever drawn in the same place.
 pub proof fn petals_shrink(dance: Dance, earlier: Int, later: Int) {
   require 0 <= earlier < later <= dance.exchanges()

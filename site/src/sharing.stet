@@ -4,7 +4,6 @@ import router
 import widgets/toasts
 import ./framing
 import ./link
-import ./playback
 import ./studio
 
 live current = link.write(studio.courtship, studio.title, studio.framed)

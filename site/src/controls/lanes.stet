@@ -42,7 +42,7 @@ view Lane(voice: Voice) {
     on.pointercancel={@presses.cancel(event)}
   >
     if @beats.size > 1 {
-      <Slider
+      <TimeSlider
         class="tie"
         aria-label="Whole {voice.name}"
         style.width="{percent(@beats[@beats.size - 1] - @beats[0])}%"
@@ -52,7 +52,7 @@ view Lane(voice: Voice) {
       />
     }
     for index, beat in @beats key index {
-      <Slider
+      <TimeSlider
         id="pin-{voice.name}-{index}"
         class="pin"
         class.aimed={index == @presses.aimed_at}
@@ -80,7 +80,7 @@ view Lane(voice: Voice) {
 
 // Its empty `on.pointermove` makes it keep a pointer that strays outside it. The moves then bubble
 // up to the lane, which handles them.
-view Slider(time: Int, on.step: Int, ...div) {
+view TimeSlider(time: Int, on.step: Int, ...div) {
   fn step(event: KeyEvent) {
     size = if event.shift { 100 } else { 10 }
     match event.key {

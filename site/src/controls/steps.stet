@@ -16,12 +16,12 @@ pub view DanceSteps() {
   live chosen = studio.courtship.dance
 
   <div class="steps">
-    <Slider label="Petals" count={@chosen.petals} least={5} most={18} on.slide={set_petals(value)}/>
-    <Slider label="Layers" count={@chosen.layers} least={1} most={4} on.slide={set_layers(value)}/>
+    <CountSlider label="Petals" count={@chosen.petals} least={5} most={18} on.slide={set_petals(value)}/>
+    <CountSlider label="Layers" count={@chosen.layers} least={1} most={4} on.slide={set_layers(value)}/>
   </div>
 }
 
-view Slider(label: Str, count: Int, least: Int, most: Int, on.slide: Int) {
+view CountSlider(label: Str, count: Int, least: Int, most: Int, on.slide: Int) {
   <label>
     {label}
     <input

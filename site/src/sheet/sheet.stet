@@ -3,11 +3,11 @@ import vectors { Vec2, vec2 }
 import ../courtship { Courtship }
 import ../pond { Voice, pond_radius }
 import ../timeline { Instant }
+import ./backdrop { Backdrop }
 import ./dimensions { Dimensions, StartMarks }
 import ./exchange { Exchange }
 import ./ink
 import ./ornament { Rosette }
-import ./paper { Paper }
 import ./strider { Strider }
 import ./title_block { TitleBlock }
 
@@ -40,7 +40,7 @@ pub view Sheet(title: Str, courtship: Courtship, instant: Instant) {
     text-rendering="geometricPrecision"
     font-family={ink.lettering}
   >
-    <Paper/>
+    <Backdrop/>
     <clipPath id="bank"><circle r={pond_radius}/></clipPath>
     <g clip-path="url(#bank)">
       <Rosette courtship={courtship} done={instant.done}/>

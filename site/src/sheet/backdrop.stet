@@ -2,7 +2,7 @@
 import ../pond { pond_radius }
 import ./ink
 
-pub view Paper() {
+pub view Backdrop() {
   <defs>
     <radialGradient id="water">
       <stop offset="0" stop-color="#1d5490"/>
