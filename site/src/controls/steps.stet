@@ -16,8 +16,20 @@ pub view DanceSteps() {
   live chosen = studio.courtship.dance
 
   <div class="steps">
-    <CountSlider label="Petals" count={@chosen.petals} least={5} most={18} on.slide={set_petals(value)}/>
-    <CountSlider label="Layers" count={@chosen.layers} least={1} most={4} on.slide={set_layers(value)}/>
+    <CountSlider
+      label="Petals"
+      count={@chosen.petals}
+      least={5}
+      most={18}
+      on.slide={set_petals(value)}
+    />
+    <CountSlider
+      label="Layers"
+      count={@chosen.layers}
+      least={1}
+      most={4}
+      on.slide={set_layers(value)}
+    />
   </div>
 }
 
