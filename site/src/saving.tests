@@ -1,6 +1,18 @@
 import test_tabs { becomes_true, css, open_tab, wait }
+import ./helpers { rhythms_on }
+import ./sheet/drawn { lines_of }
 
 with test_tabs
+
+test "the first ornament in README.md is drawn and saved as it says" {
+  tab = open_tab("/#0.300_1800_-138.-238.138.-238_12.3_For%20Jo")
+  tab.click("Finish")
+  expect tab.count(css("#sheet .lace")) == 36 and lines_of(tab, "#sheet .petal-0").size == 2
+  expect tab.texts(css("#title, .figure")) == ["For Jo", "36 of 36", "72"]
+  expect rhythms_on(tab) == ["0.00, 0.30 s", "1.80 s"]
+  tab.click("Save PNG")
+  expect becomes_true(30s, () => tab.downloads().map(file => file.name) == ["for-jo.png"])
+}
 
 test "a sheet that's saved midway has just what the screen shows, with both rhythms" {
   tab = open_tab("/")
